@@ -1,0 +1,29 @@
+# Notes
+
+## Open questions about the spec
+
+- **Which power cuts count against a request?** With load shedding there is always another cut
+  ahead, so counting them all would refuse everything. A request says how long it needs (`--for`),
+  and the cuts in that time count. A script that overruns or dies can therefore leave its collector
+  down into a later cut. Nothing can take that grant back, so `status` warns of it.
+- **Should a script that overruns be stopped?** It isn't. Stopping a patch halfway wouldn't bring
+  the collector back.
+- **Does a collector need a health check after a power cut?** It doesn't: it counts again when the
+  scheduled cut ends. Running `check` then records it as down if it didn't come back.
+- **May a script run on a collector that is already down?** Only under the same rule as any other
+  request, since a collector that counts as down may in fact be the last one working. If its
+  substation is short, repair it by hand and run `check`.
+
+## Rules that must always hold
+
+1. No granted outage takes a substation below its required number of collectors at any moment of
+   the time asked for, given the recorded outages and the scheduled power cuts.
+2. Two requests that are safe only separately are never both granted.
+3. A collector whose script died stays down until it passes its check. Time passing, a kill or a
+   reboot never brings it back.
+4. A script never starts before its outage is safely on disk.
+5. A check only counts if it began after the script had ended and after the latest report of a
+   fault.
+6. If the map, the schedule or the record of outages is missing or can't be understood, nothing is
+   granted.
+7. A refusal for lack of coverage names a substation that really would be short.
