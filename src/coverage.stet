@@ -1,4 +1,5 @@
 // The coverage rule: whether a substation keeps enough collectors throughout a span of time.
+import json { Json }
 
 // A span of time. It includes `from`, and ends just before `until`.
 pub data Window { from: Moment, until: Moment } where from < until, "has to end after it starts"
@@ -7,6 +8,12 @@ pub data Substation { required: Size, collectors: Set<Text> }
 
 // The scheduled power cuts of each collector, in any order. They may overlap.
 pub type PowerCuts = Map<Text, List<Window>>
+
+// A substation that has too few collectors at this moment.
+pub data Shortage { substation: Text, at: Moment }
+
+pub Window is Json
+pub Substation is Json
 
 pub fn Window.includes(self, moment: Moment) -> Bool { @from <= moment < @until }
 
@@ -36,4 +43,26 @@ pub fn Substation.first_shortage(
   }
 
   moments.filter(moment => @available(down, cuts, moment) < @required).min()
+}
+
+// Returns what would stand in the way of taking this collector offline for the window: the first
+// shortage of each substation that it covers. Trouble elsewhere is no reason to refuse it.
+pub fn shortages_without(
+  collector: Str,
+  substations: Map<Text, Substation>,
+  down: Set<Text>,
+  cuts: PowerCuts,
+  window: Window,
+) -> List<Shortage> {
+  var offline = copy down
+  offline.add(collector)
+  var shortages = List<Shortage>()
+  for name, substation in substations {
+    if not substation.collectors.has(collector) { continue }
+    if substation.first_shortage(offline, cuts, window) is some(at) {
+      shortages.push(Shortage { substation: name, at })
+    }
+  }
+
+  shortages
 }

@@ -1,0 +1,35 @@
+// The wording of what the commands print.
+import time
+import ./coverage { PowerCuts, Shortage, Substation }
+
+// Times are shown in UTC, to the second.
+pub fn format_time(moment: Moment) -> Text {
+  time.format(moment.round_down(1s)).replace(".000Z", "Z")
+}
+
+// Names a substation that is or would be short, and says why each missing collector doesn't count.
+// `requested` is the collector that someone is asking to take offline.
+pub fn describe_shortage(
+  shortage: Shortage,
+  substation: Substation,
+  requested: Str?,
+  down: Set<Text>,
+  cuts: PowerCuts,
+) -> Text {
+  var reasons = List<Text>()
+  for name in substation.collectors {
+    if requested == name {
+      reasons.push("{name} would be offline")
+    } else if down.has(name) {
+      reasons.push("{name} is down")
+    } else if coverage.has_power_cut(cuts, name, shortage.at) {
+      reasons.push("{name} has a power cut")
+    }
+  }
+
+  left = substation.collectors.size - reasons.size
+  state = if left == 0 { "dark" } else { "short" }
+  why = if reasons.is_empty() { "the map lists no more" } else { reasons.join(", ") }
+  counts = "{left} of {substation.required.with_noun("required collector", "required collectors")}"
+  "{shortage.substation} {state} at {format_time(shortage.at)}, with {counts} ({why})"
+}

@@ -1,0 +1,53 @@
+// The operator's files: the coverage map and the schedule of power cuts.
+import error
+import io
+import json { Json }
+import ./coverage { PowerCuts, Substation }
+
+pub data Collector { check: CheckCommand, check_seconds: Seconds = 60 }
+
+type CheckCommand = List<Text> where it.size > 0, "has to name a program"
+type Seconds = Int where it > 0
+
+pub data CoverageMap { collectors: Map<Text, Collector>, substations: Map<Text, Substation> }
+
+pub CoverageMap is Json
+
+// A collector's name is also used for its lock files, so it's kept plain.
+fn is_name(text: Str) -> Bool {
+  not text.is_empty()
+    and text.bytes.all(byte => byte.is_letter() or byte.is_digit() or byte is '-' | '_' | '.')
+}
+
+pub fn read_map(folder: Path) -> CoverageMap {
+  map = read_json<CoverageMap>("{folder}/coverage.json")
+  for name, _ in map.collectors {
+    if not is_name(name) {
+      fail error.other("coverage.json: {name} may only have letters, digits, '-', '_' and '.'")
+    }
+  }
+
+  for _, substation in map.substations {
+    for name in substation.collectors { map.expect_collector(name, "coverage.json") }
+  }
+
+  map
+}
+
+pub fn read_power_cuts(folder: Path, map: CoverageMap) -> PowerCuts {
+  cuts = read_json<PowerCuts>("{folder}/power-cuts.json")
+  for name, _ in cuts { map.expect_collector(name, "power-cuts.json") }
+  cuts
+}
+
+// A misspelled name is an error, or a collector that has no power would count as available.
+pub fn CoverageMap.expect_collector(self, name: Str, source: Literal) {
+  if not @collectors.has(name) {
+    fail error.other("{source} names {name}, which isn't a collector in the coverage map")
+  }
+}
+
+fn read_json<T: Json + Owned>(path: Path) -> T {
+  contents = io.read(path)
+  json.decode_strict<T>(contents) catch e { fail error.other("{path}: {e}") }
+}
