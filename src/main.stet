@@ -2,11 +2,10 @@
 //
 // Reads the command line, and turns each command's outcome into a message and an exit code.
 import cli
+import error
 import io
-import system
-import ./coverage { Window }
-import ./report
-import ./site
+import ./commands { Exit }
+import ./report { tell }
 
 // Takes a collector offline only while every substation keeps enough coverage.
 data Options {
@@ -16,55 +15,56 @@ data Options {
 
 type Command =
   | ask(collector: Text, Request)  // say whether a collector could be taken offline now
+  | down(collector: Text, Fault)  // record that a collector has failed
+  | status(Forecast)  // list the outages, and the substations that are or will be short
+  | init  // start an empty record of outages, for a new site
 
 data Request {
   duration: Length,  // how long the script and the health check may take, such as 45m
+}
+
+data Fault {
+  reason: Text,  // what is wrong, for status to show
+}
+
+data Forecast {
+  ahead: Length = 24h,  // how far ahead to look for power cuts
 }
 
 type Length = Duration where it > 0s, "has to be longer than 0s"
 
 Options is cli.Cli { site as "SITE", command as "COMMAND" }
 Request is cli.Cli { duration as "--for DURATION" }
-
-table Exit | code: u8 {
-  ok       | 0
-  error    | 2
-  refused  | 3
-}
-
-fn ask(folder: Path, collector: Str, duration: Length) -> Exit {
-  map = site.read_map(folder)
-  map.expect_collector(collector, "the command")
-  cuts = site.read_power_cuts(folder, map)
-  now = Clock.now()
-  window = Window { from: now, until: now + duration }
-  shortages = coverage.shortages_without(collector, map.substations, Set(), cuts, window)
-  for shortage in shortages {
-    substation = map.substations[shortage.substation]
-    text = report.describe_shortage(shortage, substation, collector, Set(), cuts)
-    tell("refused: it would leave {text}")
-  }
-
-  if not shortages.is_empty() { return :refused }
-  tell("{collector} could be taken offline now, but nothing is reserved")
-  :ok
-}
-
-// Messages go to standard error, since standard output belongs to the script.
-fn tell(message: Str) { io.print_error("safe-offline: {message}") }
+Fault is cli.Cli { reason as "--reason TEXT" }
+Forecast is cli.Cli { ahead as "--ahead DURATION" }
 
 fn perform(options: Options) -> Exit {
   folder = options.site.path()
   match options.command {
-    :ask(collector, request) => ask(folder, collector, request.duration)
+    :ask(collector, request) => commands.ask(folder, collector, request.duration)
+    :down(collector, fault) => commands.mark_down(folder, collector, fault.reason)
+    :status(forecast) => commands.status(folder, forecast.ahead)
+    :init => commands.init(folder)
   }
 }
 
 fn main() -> u8 {
   options = cli.read<Options>("safe-offline") catch e { return cli.report(e) }
-  exit = perform(options) catch e {
-    tell("{e}")
-    return Exit.error.code
+  exit: Exit = perform(options) catch e {
+    match e {
+      commands.Refused(refused) => {
+        for reason in refused.reasons { tell("refused: {reason}") }
+        :refused
+      }
+      io.Error(cause) => {
+        tell("{cause}")
+        :error
+      }
+      error.Error(cause) => {
+        tell("{cause}")
+        :error
+      }
+    }
   }
 
   exit.code

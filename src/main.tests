@@ -1,5 +1,8 @@
 // These tests run the real main on a simulated machine.
-import server/scenarios { CommandResult, read_file, remove_file, run_command, write_file }
+import server/scenarios {
+  CommandResult, check_all_or_nothing, check_concurrent, read_file, remove_file, run_command,
+  write_file,
+}
 
 // Soweto needs one of a and b. Benoni needs two of b, c and d.
 const coverage_map = """
@@ -19,7 +22,10 @@ const coverage_map = """
 
 fn with_site(scene: fn()) {
   files: [(Str, [u8])] = [("site/coverage.json", coverage_map), ("site/power-cuts.json", "\{}")]
-  scenarios.run(main, autostart: false, files: files, scene)
+  scenarios.run(main, autostart: false, files: files, () => {
+    expect tool("init") == CommandResult {}
+    scene()
+  })
 }
 
 fn tool(arguments: Str) -> CommandResult { run_command("site {arguments}") }
@@ -114,7 +120,7 @@ test "a mistake in the schedule grants nothing" with scenarios {
 
 test "a missing file grants nothing" with scenarios {
   with_site(() => {
-    file = each("coverage.json", "power-cuts.json")
+    file = each("coverage.json", "power-cuts.json", "state/outages.json")
     remove_file("site/{file}")
     expect_error("ask c --for 1h", file)
   })
@@ -126,4 +132,51 @@ test "a request needs a known collector and a length of time" with scenarios {
     expect_error("ask a", "--for")
     expect_error("ask a --for 0s", "--for")
   })
+}
+
+test "a reported fault counts against later requests" with scenarios {
+  with_site(() => {
+    expect tool("down a --reason lightning").exit_code == 0
+    refusal = tool("ask b --for 1h")
+    expect refusal.exit_code == 3 and refusal.stderr.contains("(a is down, b would be offline)")
+    expect tool("ask c --for 1h").exit_code == 0
+  })
+}
+
+test "status lists outages, and warns of one that a later cut would make unsafe" with scenarios {
+  with_site(() => {
+    expect tool("status") == CommandResult { stdout: "No collector is recorded as down.\n" }
+    at = schedule_cut(["b"], 5h)
+    expect tool("down a --reason 'hit by lightning'").exit_code == 0
+    lines = tool("status").stdout.lines().map(line => copy line)
+    expect lines.size == 2
+    expect lines[0].starts_with("a is down since") and lines[0].ends_with("hit by lightning")
+    expect lines[1]
+      == "Warning: Soweto dark at {at}, with 0 of 1 required collector "
+        + "(a is down, b has a power cut)"
+    expect not tool("status --ahead 4h").stdout.contains("Warning")
+  })
+}
+
+test "a damaged ledger grants nothing, and is left as it is" with scenarios {
+  with_site(() => {
+    damaged = each("", "\{}", `{"outages": {"a"`)
+    write_file("site/state/outages.json", damaged)
+    expect_error("ask c --for 1h", "outages.json")
+    expect_error("down c --reason fire", "outages.json")
+    expect_error("init", "already exists")
+    expect read_file("site/state/outages.json") == damaged
+  })
+}
+
+test "renaming a collector that's down doesn't make it available" with scenarios {
+  with_site(() => {
+    expect tool("down a --reason fire").exit_code == 0
+    edit_map(`"a"`, `"renamed"`)
+    expect_error("ask b --for 1h", "outages.json names a")
+  })
+}
+
+test "a misspelled collector can't be reported" with scenarios {
+  with_site(() => expect_error("down z --reason fire", "names z"))
 }

@@ -1,6 +1,15 @@
 // The wording of what the commands print.
+import io
+import printf
 import time
 import ./coverage { PowerCuts, Shortage, Substation }
+import ./ledger { Outage }
+
+// Messages go to standard error, since standard output belongs to the script.
+pub fn tell(message: Str) { io.print_error("safe-offline: {message}") }
+
+// A line may have other people's text in it, so it mustn't be able to control the terminal.
+pub fn print(line: Str) { Console.print(printf.replace_control_chars(line)) }
 
 // Times are shown in UTC, to the second.
 pub fn format_time(moment: Moment) -> Text {
@@ -32,4 +41,12 @@ pub fn describe_shortage(
   why = if reasons.is_empty() { "the map lists no more" } else { reasons.join(", ") }
   counts = "{left} of {substation.required.with_noun("required collector", "required collectors")}"
   "{shortage.substation} {state} at {format_time(shortage.at)}, with {counts} ({why})"
+}
+
+pub fn describe_outage(collector: Str, outage: Outage) -> Text {
+  cause = match outage.cause {
+    :reported(reason) => "reported: {reason}"
+  }
+
+  "{collector} is down since {format_time(outage.since)}: {cause}"
 }

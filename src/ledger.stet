@@ -1,0 +1,36 @@
+// The record of outages. A collector counts as down for as long as it's listed here, whatever has
+// become of the process that listed it.
+import json { Json }
+
+pub type Cause = reported(reason: Text)
+
+// An outage gets a new `revision` whenever it's recorded again.
+pub data Outage { revision: Int, since: Moment, cause: Cause }
+
+pub type Ledger { pub readonly outages: Map<Text, Outage>, last_revision: Int }
+
+pub Ledger is Json { is_saved = true }
+
+pub fn Ledger.new() -> Ledger { Ledger { outages: Map(), last_revision: 0 } }
+
+pub fn Ledger.down(self) -> Set<Text> {
+  var names = Set<Text>()
+  for name, _ in @outages { names.add(name) }
+  names
+}
+
+// Lists the collector as down. If it's down already, only the cause and the revision change.
+pub fn Ledger.record(edit self, collector: Str, take cause: Cause, now: Moment) {
+  since = @outages.get(collector)?.since else now
+  @last_revision += 1
+  @outages[collector] = Outage { revision: @last_revision, since, cause }
+}
+
+test "an outage that's recorded again keeps its start" {
+  var ledger = Ledger.new()
+  ledger.record("a", :reported("smoke"), Moment.epoch())
+  ledger.record("a", :reported("fire"), Moment.epoch() + 1h)
+  expect ledger.outages["a"]
+    == Outage { revision: 2, since: Moment.epoch(), cause: :reported("fire") }
+  expect ledger.down().keys() == ["a"]
+}

@@ -1,0 +1,38 @@
+// The site's state folder, which all runs of this program share.
+import error
+import io
+import json
+import ./ledger { Ledger }
+
+// Holds the site's lock until it's dropped. It's the only way to reach the ledger, so nobody else
+// can change that between a load and a save. Don't keep one while another program runs.
+pub type Store { folder: Path, lock: io.Lock }
+
+// The lock is on the folder, which any user who may read it can take.
+pub fn lock(site: Path) -> Store {
+  folder: Path = "{site}/state"
+  held = io.lock("{folder}/") catch io.Error { reason: :missing, .. } {
+    fail error.other("{folder} is missing. For a new site, run init first")
+  }
+
+  Store { folder, lock: held }
+}
+
+// Starts an empty ledger. Nothing else does, since a ledger that has been lost may have had
+// outages.
+pub fn create(site: Path) {
+  io.make_folders("{site}/state")
+  store = lock(site)
+  if io.exists(store.ledger_path()) { fail error.other("{store.ledger_path()} already exists") }
+  store.save(Ledger.new())
+}
+
+fn Store.ledger_path(self) -> Path { "{@folder}/outages.json" }
+
+pub fn Store.load(self) -> Ledger {
+  contents = io.read(@ledger_path())
+  json.decode_saved<Ledger>(contents) catch e { fail error.other("{@ledger_path()}: {e}") }
+}
+
+// When this returns, the ledger will survive a power failure.
+pub fn Store.save(self, ledger: Ledger) { io.save(@ledger_path(), json.encode(ledger) + "\n") }
