@@ -2,15 +2,17 @@
 //
 // Printing may block, so nothing is printed while the site is locked.
 import ./coverage { PowerCuts, Window }
-import ./ledger { Ledger }
+import ./ledger { Cause, Ledger }
+import ./programs
 import ./report { tell }
-import ./site { CoverageMap }
-import ./store { Store }
+import ./site { Collector, CoverageMap }
+import ./store { Store, Turn }
 
 pub table Exit | code: u8 {
   ok           | 0
   error        | 2
   refused      | 3
+  check_failed | 4
 }
 
 // A request that can't be granted now, but may be later.
@@ -44,6 +46,11 @@ fn approve(facts: Facts, collector: Str, window: Window) {
   fail Refused { reasons }
 }
 
+fn take_turn(locked: Store, collector: Str) -> Turn {
+  locked.take_turn(collector)
+    else fail Refused { reasons: ["a script or a check is still running for {collector}"] }
+}
+
 pub fn init(folder: Path) -> Exit {
   _ = site.read_power_cuts(folder, site.read_map(folder))
   store.create(folder)
@@ -62,14 +69,53 @@ pub fn ask(folder: Path, collector: Str, duration: Duration) -> Exit {
 
 // Records an outage that nobody asked for. It has happened already, so it's never refused.
 pub fn mark_down(folder: Path, collector: Str, reason: Str) -> Exit {
-  locked = store.lock(folder)
   site.read_map(folder).expect_collector(collector, "the command")
-  var outages = locked.load()
-  outages.record(collector, :reported(reason), Clock.now())
-  locked.save(outages)
-  _ = take locked
+  record(folder, collector, :reported(reason))
   tell("{collector} counts as down until it passes its check")
   :ok
+}
+
+pub fn check(folder: Path, collector: Str) -> Exit {
+  site.read_map(folder).expect_collector(collector, "the command")
+  turn = take_turn(store.lock(folder), collector)
+  check_health(folder, turn)
+}
+
+// Runs the collector's check, and records what it found.
+fn check_health(folder: Path, turn: Turn) -> Exit {
+  name = turn.collector
+  map = site.read_map(folder)
+  map.expect_collector(name, "the command")
+  revision = store.lock(folder).load().revision(name)
+  match programs.run_check(folder, name, map.collectors[name]) {
+    :succeeded => if restore(folder, name, revision) {
+      tell("{name} passed its check, and counts as available")
+      return :ok
+    } else {
+      tell("{name} stays down, since a fault was reported during its check")
+    }
+    :failed(how) => {
+      record(folder, name, :check_failed(how))
+      tell("{name} counts as down, since its check {how}")
+    }
+  }
+
+  :check_failed
+}
+
+fn record(folder: Path, collector: Str, take cause: Cause) {
+  locked = store.lock(folder)
+  var outages = locked.load()
+  outages.record(collector, cause, Clock.now())
+  locked.save(outages)
+}
+
+fn restore(folder: Path, collector: Str, checked: Int?) -> Bool {
+  locked = store.lock(folder)
+  var outages = locked.load()
+  if not outages.restore(collector, checked) { return false }
+  locked.save(outages)
+  true
 }
 
 pub fn status(folder: Path, ahead: Duration) -> Exit {

@@ -2,7 +2,7 @@
 // become of the process that listed it.
 import json { Json }
 
-pub type Cause = reported(reason: Text)
+pub type Cause = check_failed(how: Text) | reported(reason: Text)
 
 // An outage gets a new `revision` whenever it's recorded again.
 pub data Outage { revision: Int, since: Moment, cause: Cause }
@@ -24,6 +24,16 @@ pub fn Ledger.record(edit self, collector: Str, take cause: Cause, now: Moment) 
   since = @outages.get(collector)?.since else now
   @last_revision += 1
   @outages[collector] = Outage { revision: @last_revision, since, cause }
+}
+
+pub fn Ledger.revision(self, collector: Str) -> Int? { @outages.get(collector)?.revision }
+
+// Ends an outage after a check has passed. `checked` is its revision from before the check began.
+// If a fault has been reported since, the check may have missed it, so this returns false.
+pub fn Ledger.restore(edit self, collector: Str, checked: Int?) -> Bool {
+  if @revision(collector) != checked { return false }
+  _ = @outages.swap_remove(collector)
+  true
 }
 
 test "an outage that's recorded again keeps its start" {

@@ -15,6 +15,7 @@ data Options {
 
 type Command =
   | ask(collector: Text, Request)  // say whether a collector could be taken offline now
+  | check(collector: Text)  // run a collector's health check, and record what it finds
   | down(collector: Text, Fault)  // record that a collector has failed
   | status(Forecast)  // list the outages, and the substations that are or will be short
   | init  // start an empty record of outages, for a new site
@@ -42,6 +43,7 @@ fn perform(options: Options) -> Exit {
   folder = options.site.path()
   match options.command {
     :ask(collector, request) => commands.ask(folder, collector, request.duration)
+    :check(collector) => commands.check(folder, collector)
     :down(collector, fault) => commands.mark_down(folder, collector, fault.reason)
     :status(forecast) => commands.status(folder, forecast.ahead)
     :init => commands.init(folder)

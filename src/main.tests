@@ -1,8 +1,12 @@
 // These tests run the real main on a simulated machine.
+import exec { Script }
+import tasks
 import server/scenarios {
   CommandResult, check_all_or_nothing, check_concurrent, read_file, remove_file, run_command,
-  write_file,
+  start_command, wait, write_file,
 }
+
+with scenarios
 
 // Soweto needs one of a and b. Benoni needs two of b, c and d.
 const coverage_map = """
@@ -23,6 +27,7 @@ const coverage_map = """
 fn with_site(scene: fn()) {
   files: [(Str, [u8])] = [("site/coverage.json", coverage_map), ("site/power-cuts.json", "\{}")]
   scenarios.run(main, autostart: false, files: files, () => {
+    Exec.register("probe", Script {})
     expect tool("init") == CommandResult {}
     scene()
   })
@@ -48,7 +53,7 @@ fn expect_error(arguments: Str, message: Str) {
   expect outcome.exit_code == 2 and outcome.stderr.contains(message)
 }
 
-test "a refusal names each substation that would be short, when and why" with scenarios {
+test "a refusal names each substation that would be short, when and why" {
   with_site(() => {
     at = schedule_cut(["a", "c"], 2h)
     expect tool("ask b --for 1h").exit_code == 0
@@ -62,14 +67,14 @@ test "a refusal names each substation that would be short, when and why" with sc
   })
 }
 
-test "a shortage that the collector has no part in doesn't refuse it" with scenarios {
+test "a shortage that the collector has no part in doesn't refuse it" {
   with_site(() => {
     _ = schedule_cut(["c", "d"], 0s)
     expect tool("ask a --for 1h").exit_code == 0
   })
 }
 
-test "a cut's times may be in South African time" with scenarios {
+test "a cut's times may be in South African time" {
   with_site(() => {
     cut = `{"from": "2100-06-01T18:00:00+02:00", "until": "2100-06-01T20:30:00+02:00"}`
     write_file("site/power-cuts.json", "\{\"b\": [{cut}]}")
@@ -77,7 +82,7 @@ test "a cut's times may be in South African time" with scenarios {
   })
 }
 
-test "a collector that's listed twice doesn't count twice" with scenarios {
+test "a collector that's listed twice doesn't count twice" {
   with_site(() => {
     edit_map(`["b", "c", "d"]`, `["b", "c", "c"]`)
     expect_error("ask b --for 1h", "coverage.json")
@@ -93,7 +98,7 @@ table MapMistake      | was: Str         | now: Str         | message: Str {
   path_as_name        | `"a": {`         | `"../a": {`      | "may only have letters"
 }
 
-test "a mistake in the map grants nothing" with scenarios {
+test "a mistake in the map grants nothing" {
   with_site(() => {
     mistake = each(MapMistake.all)
     edit_map(mistake.was, mistake.now)
@@ -110,7 +115,7 @@ table ScheduleMistake | text: Str            | message: Str {
   no_time_zone        | `{"a": [{"from": "2027-01-01T00:00:00", "until": "2027-01-02T00:00:00"}]}` | "from"
 }
 
-test "a mistake in the schedule grants nothing" with scenarios {
+test "a mistake in the schedule grants nothing" {
   with_site(() => {
     mistake = each(ScheduleMistake.all)
     write_file("site/power-cuts.json", mistake.text)
@@ -118,7 +123,7 @@ test "a mistake in the schedule grants nothing" with scenarios {
   })
 }
 
-test "a missing file grants nothing" with scenarios {
+test "a missing file grants nothing" {
   with_site(() => {
     file = each("coverage.json", "power-cuts.json", "state/outages.json")
     remove_file("site/{file}")
@@ -126,7 +131,7 @@ test "a missing file grants nothing" with scenarios {
   })
 }
 
-test "a request needs a known collector and a length of time" with scenarios {
+test "a request needs a known collector and a length of time" {
   with_site(() => {
     expect_error("ask z --for 1h", "names z")
     expect_error("ask a", "--for")
@@ -134,7 +139,7 @@ test "a request needs a known collector and a length of time" with scenarios {
   })
 }
 
-test "a reported fault counts against later requests" with scenarios {
+test "a reported fault counts against later requests" {
   with_site(() => {
     expect tool("down a --reason lightning").exit_code == 0
     refusal = tool("ask b --for 1h")
@@ -143,7 +148,7 @@ test "a reported fault counts against later requests" with scenarios {
   })
 }
 
-test "status lists outages, and warns of one that a later cut would make unsafe" with scenarios {
+test "status lists outages, and warns of one that a later cut would make unsafe" {
   with_site(() => {
     expect tool("status") == CommandResult { stdout: "No collector is recorded as down.\n" }
     at = schedule_cut(["b"], 5h)
@@ -158,7 +163,7 @@ test "status lists outages, and warns of one that a later cut would make unsafe"
   })
 }
 
-test "a damaged ledger grants nothing, and is left as it is" with scenarios {
+test "a damaged ledger grants nothing, and is left as it is" {
   with_site(() => {
     damaged = each("", "\{}", `{"outages": {"a"`)
     write_file("site/state/outages.json", damaged)
@@ -169,7 +174,7 @@ test "a damaged ledger grants nothing, and is left as it is" with scenarios {
   })
 }
 
-test "renaming a collector that's down doesn't make it available" with scenarios {
+test "renaming a collector that's down doesn't make it available" {
   with_site(() => {
     expect tool("down a --reason fire").exit_code == 0
     edit_map(`"a"`, `"renamed"`)
@@ -177,6 +182,54 @@ test "renaming a collector that's down doesn't make it available" with scenarios
   })
 }
 
-test "a misspelled collector can't be reported" with scenarios {
+test "a misspelled collector can't be reported" {
   with_site(() => expect_error("down z --reason fire", "names z"))
+}
+
+fn is_down(collector: Str) -> Bool {
+  status = tool("status")
+  expect status.exit_code == 0
+  status.stdout.lines().any(line => line.starts_with("{collector} is down"))
+}
+
+test "a check that passes restores its own collector, and no other" {
+  with_site(() => {
+    for name in ["a", "c"] { expect tool("down {name} --reason fire").exit_code == 0 }
+    expect tool("check a").exit_code == 0
+    expect Exec.calls == [["probe", "a"]]
+    expect not is_down("a") and is_down("c")
+  })
+}
+
+test "a check that fails, hangs or can't start leaves the collector down" {
+  with_site(() => {
+    if each(false, true) { expect tool("down d --reason fire").exit_code == 0 }
+    probe = each(Script { code: 1 }, Script { steps: [:sleep(6s)] }, Script { runnable: false })
+    Exec.register("probe", probe)
+    expect tool("check d").exit_code == 4
+    expect is_down("d")
+  })
+}
+
+test "a fault that's reported during a check outlasts that check" {
+  with_site(() => {
+    if each(false, true) { expect tool("down a --reason smoke").exit_code == 0 }
+    Exec.register("probe", Script { steps: [:sleep(10s)] })
+    checking = start_command("site check a")
+    wait(5s)
+    expect tool("down a --reason fire").exit_code == 0
+    expect checking.wait_for_exit(1m) == 4
+    expect is_down("a")
+  })
+}
+
+test "a collector has one check at a time" {
+  with_site(() => {
+    Exec.register("probe", Script { steps: [:sleep(10s)] })
+    first = start_command("site check a")
+    wait(5s)
+    expect tool("check a").exit_code == 3
+    expect tool("check b").exit_code == 0
+    expect first.wait_for_exit(1m) == 0
+  })
 }

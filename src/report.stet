@@ -45,6 +45,7 @@ pub fn describe_shortage(
 
 pub fn describe_outage(collector: Str, outage: Outage) -> Text {
   cause = match outage.cause {
+    :check_failed(how) => "its check {how}"
     :reported(reason) => "reported: {reason}"
   }
 

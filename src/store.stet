@@ -36,3 +36,19 @@ pub fn Store.load(self) -> Ledger {
 
 // When this returns, the ledger will survive a power failure.
 pub fn Store.save(self, ledger: Ledger) { io.save(@ledger_path(), json.encode(ledger) + "\n") }
+
+// The sole right to work on one collector. The kernel ends it when its process does, so there are
+// no process IDs or expiry times to go stale.
+pub type Turn { pub readonly collector: Text, lock: io.Lock }
+
+// Returns none if a script or a check is running for this collector. A turn is only ever taken
+// under the site's lock, so one that's taken just to look keeps nobody out.
+pub fn Store.take_turn(self, collector: Str) -> Turn? {
+  Turn { collector, lock: try try_lock("{@folder}/{collector}.turn") }
+}
+
+// Locks are folders, since a user who may only read one can lock it, whichever team made it.
+fn try_lock(folder: Path) -> io.Lock? {
+  io.make_folders(folder)
+  io.lock("{folder}/", wait: 0s) catch io.Error { reason: :busy, .. } { none }
+}
