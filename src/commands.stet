@@ -8,11 +8,12 @@ import ./report { tell }
 import ./site { Collector, CoverageMap }
 import ./store { Store, Turn }
 
-pub table Exit | code: u8 {
-  ok           | 0
-  error        | 2
-  refused      | 3
-  check_failed | 4
+pub table Exit  | code: u8 {
+  ok            | 0
+  script_failed | 1
+  error         | 2
+  refused       | 3
+  check_failed  | 4
 }
 
 // A request that can't be granted now, but may be later.
@@ -27,10 +28,8 @@ fn read_facts(folder: Path, locked: Store) -> Facts {
   Facts { map, cuts, ledger: locked.load(), now: Clock.now() }
 }
 
-// Fails unless the collector may be offline for this window.
-fn approve(facts: Facts, collector: Str, window: Window) {
-  facts.map.expect_collector(collector, "the command")
-
+// Fails unless every substation can do without the collector for this window.
+fn expect_coverage(facts: Facts, collector: Str, window: Window) {
   // Otherwise, renaming a collector that's down would make it count as available.
   for name, _ in facts.ledger.outages { facts.map.expect_collector(name, "outages.json") }
 
@@ -57,14 +56,50 @@ pub fn init(folder: Path) -> Exit {
   :ok
 }
 
+// Decides a request, and returns the collector's turn if it can be granted.
+fn approve(locked: Store, facts: Facts, collector: Str, window: Window) -> Turn {
+  facts.map.expect_collector(collector, "the command")
+  turn = take_turn(locked, collector)
+  expect_coverage(facts, collector, window)
+  turn
+}
+
 pub fn ask(folder: Path, collector: Str, duration: Duration) -> Exit {
   locked = store.lock(folder)
   facts = read_facts(folder, locked)
   window = Window { from: facts.now, until: facts.now + duration }
-  approve(facts, collector, window)
+  turn = approve(locked, facts, collector, window)
+  _ = take turn
   _ = take locked
   tell("{collector} could be taken offline now, but nothing is reserved")
   :ok
+}
+
+// Decides a request and records its outage under one hold of the lock, so that the next request
+// is judged with this collector down.
+fn grant(folder: Path, collector: Str, duration: Duration, script: Str) -> Turn {
+  locked = store.lock(folder)
+  var facts = read_facts(folder, locked)
+  window = Window { from: facts.now, until: facts.now + duration }
+  turn = approve(locked, facts, collector, window)
+  facts.ledger.record(collector, :maintenance(script, window.until), facts.now)
+  locked.save(facts.ledger)
+  turn
+}
+
+pub fn run(folder: Path, collector: Str, duration: Duration, script: [Text]) -> Exit {
+  programs.expect_runnable(script)
+
+  // Only the script's name is recorded, since its arguments may be secret.
+  name = script[0]
+  turn = grant(folder, collector, duration, name)
+  tell("granted: {collector} counts as down until it passes its check")
+  :failed(how) = programs.run_script(script, collector) else return check_health(folder, turn)
+
+  // There's no check here. A script that died may have set off a reboot that is still to come.
+  record(folder, collector, :script_failed(name, how))
+  tell("{collector} stays down until it passes its check, since {name} {how}")
+  :script_failed
 }
 
 // Records an outage that nobody asked for. It has happened already, so it's never refused.
@@ -127,7 +162,11 @@ fn status_lines(folder: Path, ahead: Duration) -> List<Text> {
   locked = store.lock(folder)
   facts = read_facts(folder, locked)
   var lines = List<Text>()
-  for name, outage in facts.ledger.outages { lines.push(report.describe_outage(name, outage)) }
+  for name, outage in facts.ledger.outages {
+    is_busy = locked.take_turn(name) is none
+    lines.push(report.describe_outage(name, outage, is_busy, facts.now))
+  }
+
   if lines.is_empty() { lines.push("No collector is recorded as down.") }
 
   down = facts.ledger.down()

@@ -2,7 +2,12 @@
 // become of the process that listed it.
 import json { Json }
 
-pub type Cause = check_failed(how: Text) | reported(reason: Text)
+// `maintenance` is recorded before its script starts, so it's also what a crash leaves behind.
+pub type Cause =
+  | maintenance(script: Text, due: Moment)
+  | script_failed(script: Text, how: Text)
+  | check_failed(how: Text)
+  | reported(reason: Text)
 
 // An outage gets a new `revision` whenever it's recorded again.
 pub data Outage { revision: Int, since: Moment, cause: Cause }

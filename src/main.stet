@@ -14,6 +14,7 @@ data Options {
 }
 
 type Command =
+  | run(collector: Text, script: Script, Request)  // run a script that takes a collector offline
   | ask(collector: Text, Request)  // say whether a collector could be taken offline now
   | check(collector: Text)  // run a collector's health check, and record what it finds
   | down(collector: Text, Fault)  // record that a collector has failed
@@ -32,6 +33,7 @@ data Forecast {
   ahead: Length = 24h,  // how far ahead to look for power cuts
 }
 
+type Script = List<Text> where it.size > 0, "has to name a program"
 type Length = Duration where it > 0s, "has to be longer than 0s"
 
 Options is cli.Cli { site as "SITE", command as "COMMAND" }
@@ -42,6 +44,7 @@ Forecast is cli.Cli { ahead as "--ahead DURATION" }
 fn perform(options: Options) -> Exit {
   folder = options.site.path()
   match options.command {
+    :run(collector, script, request) => commands.run(folder, collector, request.duration, script)
     :ask(collector, request) => commands.ask(folder, collector, request.duration)
     :check(collector) => commands.check(folder, collector)
     :down(collector, fault) => commands.mark_down(folder, collector, fault.reason)
@@ -51,7 +54,7 @@ fn perform(options: Options) -> Exit {
 }
 
 fn main() -> u8 {
-  options = cli.read<Options>("safe-offline") catch e { return cli.report(e) }
+  options = cli.read<Options>("safe-offline", reject_repeats: true) catch e { return cli.report(e) }
   exit: Exit = perform(options) catch e {
     match e {
       commands.Refused(refused) => {

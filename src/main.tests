@@ -2,8 +2,8 @@
 import exec { Script }
 import tasks
 import server/scenarios {
-  CommandResult, check_all_or_nothing, check_concurrent, read_file, remove_file, run_command,
-  start_command, wait, write_file,
+  CommandResult, check_all_or_nothing, check_concurrent, move_clock, read_file, remove_file,
+  run_command, start_command, wait, write_file,
 }
 
 with scenarios
@@ -28,6 +28,7 @@ fn with_site(scene: fn()) {
   files: [(Str, [u8])] = [("site/coverage.json", coverage_map), ("site/power-cuts.json", "\{}")]
   scenarios.run(main, autostart: false, files: files, () => {
     Exec.register("probe", Script {})
+    Exec.register("patch", Script { steps: [:sleep(10m)] })
     expect tool("init") == CommandResult {}
     scene()
   })
@@ -231,5 +232,92 @@ test "a collector has one check at a time" {
     expect tool("check a").exit_code == 3
     expect tool("check b").exit_code == 0
     expect first.wait_for_exit(1m) == 0
+  })
+}
+
+test "a granted script runs with its arguments, and its check then restores the collector" {
+  with_site(() => {
+    patching = start_command("site run a --for 1h -- patch --for 'two words'")
+    wait(5m)
+    expect tool("status").stdout.contains("patch is running, and is due by")
+    expect patching.wait_for_exit(1h) == 0
+    expect Exec.calls == [["patch", "--for", "two words"], ["probe", "a"]]
+    expect not is_down("a")
+  })
+}
+
+test "a refused script isn't run, and leaves no outage" {
+  with_site(() => {
+    _ = schedule_cut(["b"], 30m)
+    refusal = tool("run a --for 1h -- patch")
+    expect refusal.exit_code == 3 and refusal.stderr.contains("Soweto dark")
+    expect Exec.calls.is_empty() and not is_down("a")
+  })
+}
+
+test "a running script holds up only its own collector and those that it would leave short" {
+  with_site(() => {
+    patching = start_command("site run a --for 1h -- patch")
+    wait(1m)
+    for command in [
+      "run a --for 1h -- patch",
+      "ask a --for 1h",
+      "check a",
+      "run b --for 1h -- patch",
+    ] {
+      expect tool(command).exit_code == 3
+    }
+
+    expect start_command("site run c --for 1h -- patch").wait_for_exit(11m) == 0
+    expect patching.exit_code() == 0
+    expect tool("run b --for 1h -- patch").exit_code == 0
+  })
+}
+
+test "a script that fails leaves its collector down until a check passes" {
+  with_site(() => {
+    Exec.register("broken", Script { code: 9 })
+    expect tool("run a --for 1h -- broken").exit_code == 1
+    move_clock(24h * 365)
+    expect tool("status").stdout.contains("broken exited with code 9")
+    expect tool("ask b --for 1h").exit_code == 3
+    expect tool("check a").exit_code == 0
+    expect tool("ask b --for 1h").exit_code == 0
+  })
+}
+
+test "a script that succeeds doesn't restore a collector that fails its check" {
+  with_site(() => {
+    Exec.register("probe", Script { code: 1 })
+    expect tool("run a --for 1h -- patch").exit_code == 4
+    expect tool("status").stdout.contains("its check exited with code 1")
+    expect tool("ask b --for 1h").exit_code == 3
+  })
+}
+
+test "a collector that's down can be patched again, if the others are enough" {
+  with_site(() => {
+    expect tool("down a --reason fire").exit_code == 0
+    expect tool("run a --for 1h -- patch").exit_code == 0
+    for name in ["a", "b"] { expect tool("down {name} --reason fire").exit_code == 0 }
+    expect tool("run a --for 1h -- patch").exit_code == 3
+  })
+}
+
+test "a script that overruns keeps running, and its collector stays down" {
+  with_site(() => {
+    patching = start_command("site run a --for 1m -- patch")
+    wait(5m)
+    expect tool("status").stdout.contains("patch is overdue since")
+    expect tool("ask b --for 1h").exit_code == 3
+    expect patching.wait_for_exit(1h) == 0
+  })
+}
+
+test "a script that doesn't exist costs no outage" {
+  with_site(() => {
+    Exec.only_scripts = true
+    expect_error("run a --for 1h -- ptach", "can't run ptach")
+    expect not is_down("a")
   })
 }

@@ -1,9 +1,30 @@
 // Runs the operator's programs.
+import error
 import exec
 import ./site { Collector }
 
 // How a program ended. A failure is worded to follow its name, as in "was killed by signal 9".
 pub type Ending = succeeded | failed(how: Text)
+
+// Fails if the script couldn't be started, so that a typing mistake doesn't cost an outage.
+pub fn expect_runnable(script: [Text]) {
+  exec.check_exists(command_of(script)) catch e { fail error.other("can't run {script[0]}: {e}") }
+}
+
+pub fn run_script(script: [Text], collector: Str) -> Ending {
+  options = exec.Start {
+    input: :inherit,
+    output: :inherit,
+    error: :inherit,
+    settings: [collector_variable(collector)],
+    // If the script is killed, so is all that it started. If it exits, a collector that it has
+    // restarted keeps running.
+    group: :tree_until_exit,
+  }
+
+  finished = exec.run(command_of(script), options) catch e { e.result }
+  ending_of(finished.status)
+}
 
 // The check runs in the site's folder. Whatever it leaves running is killed.
 pub fn run_check(folder: Path, name: Str, collector: Collector) -> Ending {

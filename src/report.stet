@@ -43,8 +43,13 @@ pub fn describe_shortage(
   "{shortage.substation} {state} at {format_time(shortage.at)}, with {counts} ({why})"
 }
 
-pub fn describe_outage(collector: Str, outage: Outage) -> Text {
+// `is_busy` says whether a script or a check is running for the collector.
+pub fn describe_outage(collector: Str, outage: Outage, is_busy: Bool, now: Moment) -> Text {
   cause = match outage.cause {
+    :maintenance(script, _) if not is_busy => "{script} died, or its wrapper did"
+    :maintenance(script, due) if now >= due => "{script} is overdue since {format_time(due)}"
+    :maintenance(script, due) => "{script} is running, and is due by {format_time(due)}"
+    :script_failed(script, how) => "{script} {how}"
     :check_failed(how) => "its check {how}"
     :reported(reason) => "reported: {reason}"
   }
