@@ -94,7 +94,7 @@ pub fn run(folder: Path, collector: Str, duration: Duration, script: [Text]) -> 
   name = script[0]
   turn = grant(folder, collector, duration, name)
   tell("granted: {collector} counts as down until it passes its check")
-  :failed(how) = programs.run_script(script, collector) else return check_health(folder, turn)
+  :failed(how) = programs.run_script(script, turn) else return check_health(folder, turn)
 
   // There's no check here. A script that died may have set off a reboot that is still to come.
   record(folder, collector, :script_failed(name, how))

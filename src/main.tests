@@ -1,6 +1,7 @@
 // These tests run the real main on a simulated machine.
 import exec { Script }
 import tasks
+import unix
 import server/scenarios {
   CommandResult, check_all_or_nothing, check_concurrent, move_clock, read_file, remove_file,
   run_command, start_command, wait, write_file,
@@ -319,5 +320,26 @@ test "a script that doesn't exist costs no outage" {
     Exec.only_scripts = true
     expect_error("run a --for 1h -- ptach", "can't run ptach")
     expect not is_down("a")
+  })
+}
+
+test "a wrapper that's interrupted or killed leaves its collector down until a check passes" {
+  with_site(() => {
+    (signal, message) = each(
+      (unix.SignalKind.term, "patch was interrupted"),
+      (unix.SignalKind.int, "patch was interrupted"),
+      (unix.SignalKind.hup, "patch was interrupted"),
+      (unix.SignalKind.kill, "patch died"),
+    )
+
+    patching = start_command("site run a --for 1h -- patch")
+    wait(1m)
+    patching.signal(signal)
+    wait(2h)
+    expect patching.exit_code() == if signal is :kill { 137 } else { 1 }
+    expect tool("status").stdout.contains(message)
+    expect tool("ask b --for 1h").exit_code == 3
+    expect tool("check a").exit_code == 0
+    expect tool("ask b --for 1h").exit_code == 0
   })
 }

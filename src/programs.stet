@@ -1,7 +1,12 @@
 // Runs the operator's programs.
 import error
 import exec
+import sockets
 import ./site { Collector }
+import ./store { Turn }
+
+// How long an interrupted script has to clean up, between SIGTERM and SIGKILL.
+const grace = 10s
 
 // How a program ended. A failure is worded to follow its name, as in "was killed by signal 9".
 pub type Ending = succeeded | failed(how: Text)
@@ -11,19 +16,35 @@ pub fn expect_runnable(script: [Text]) {
   exec.check_exists(command_of(script)) catch e { fail error.other("can't run {script[0]}: {e}") }
 }
 
-pub fn run_script(script: [Text], collector: Str) -> Ending {
+pub fn run_script(script: [Text], turn: Turn) -> Ending {
+  lock = match Exec.from_file(turn.script_lock.handle, 0) {
+    :ok(descriptor) => descriptor
+    :failed(cause) => return ending_of(:failed(cause))
+  }
+
   options = exec.Start {
     input: :inherit,
     output: :inherit,
     error: :inherit,
-    settings: [collector_variable(collector)],
+    settings: [collector_variable(turn.collector)],
     // If the script is killed, so is all that it started. If it exits, a collector that it has
     // restarted keeps running.
     group: :tree_until_exit,
+    // If this process is killed, the script is stopped too, and holds the lock until it has gone.
+    // Otherwise a check could pass just before the script stops the collector.
+    extra_fds: [lock.id()],
+    parent_death_signal: :term,
+    ends_group: :after(grace),
   }
 
-  finished = exec.run(command_of(script), options) catch e { e.result }
-  ending_of(finished.status)
+  (status, _) = sockets.until_signal([:term, :int, :hup], grace * 3, () => {
+    stop = exec.StopOptions { grace }
+    (exec.run(command_of(script), options, stop: stop) catch e { e.result }).status
+  })
+
+  // A collector that the script restarted has inherited the lock, and would hold it forever.
+  if status is :exited(_) { turn.script_lock.unlock() }
+  ending_of(status)
 }
 
 // The check runs in the site's folder. Whatever it leaves running is killed.

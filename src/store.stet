@@ -39,12 +39,22 @@ pub fn Store.save(self, ledger: Ledger) { io.save(@ledger_path(), json.encode(le
 
 // The sole right to work on one collector. The kernel ends it when its process does, so there are
 // no process IDs or expiry times to go stale.
-pub type Turn { pub readonly collector: Text, lock: io.Lock }
+//
+// It has two locks. This process keeps `lock` for the whole turn. It shares `script_lock` with the
+// script's processes, which may outlive it, and releases that one when the script exits.
+pub type Turn { pub readonly collector: Text, lock: io.Lock, pub readonly script_lock: io.File }
 
 // Returns none if a script or a check is running for this collector. A turn is only ever taken
 // under the site's lock, so one that's taken just to look keeps nobody out.
 pub fn Store.take_turn(self, collector: Str) -> Turn? {
-  Turn { collector, lock: try try_lock("{@folder}/{collector}.turn") }
+  held = try try_lock("{@folder}/{collector}.turn")
+  script_path: Path = "{@folder}/{collector}.script"
+  if try_lock(script_path) is none { return none }
+
+  // A shared lock is enough to fail the test above, and can be taken without write access.
+  script_lock = io.open(script_path)
+  script_lock.lock(wait: 0s, shared: true)
+  Turn { collector, lock: held, script_lock }
 }
 
 // Locks are folders, since a user who may only read one can lock it, whichever team made it.
