@@ -168,6 +168,7 @@ fn status_lines(folder: Path, ahead: Duration) -> List<Text> {
   }
 
   if lines.is_empty() { lines.push("No collector is recorded as down.") }
+  _ = take locked  // A long forecast mustn't hold up requests.
 
   down = facts.ledger.down()
   window = Window { from: facts.now, until: facts.now + ahead }

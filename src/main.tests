@@ -1,10 +1,11 @@
 // These tests run the real main on a simulated machine.
 import exec { Script }
+import sim
 import tasks
 import unix
 import server/scenarios {
-  CommandResult, check_all_or_nothing, check_concurrent, move_clock, read_file, remove_file,
-  run_command, start_command, wait, write_file,
+  CommandResult, check_all_or_nothing, check_concurrent, move_clock, power_loss, read_file,
+  remove_file, run_command, start_command, wait, write_file,
 }
 
 with scenarios
@@ -30,6 +31,7 @@ fn with_site(scene: fn()) {
   scenarios.run(main, autostart: false, files: files, () => {
     Exec.register("probe", Script {})
     Exec.register("patch", Script { steps: [:sleep(10m)] })
+    Exec.register("fail", Script { code: 9 })
     expect tool("init") == CommandResult {}
     scene()
   })
@@ -277,10 +279,9 @@ test "a running script holds up only its own collector and those that it would l
 
 test "a script that fails leaves its collector down until a check passes" {
   with_site(() => {
-    Exec.register("broken", Script { code: 9 })
-    expect tool("run a --for 1h -- broken").exit_code == 1
+    expect tool("run a --for 1h -- fail").exit_code == 1
     move_clock(24h * 365)
-    expect tool("status").stdout.contains("broken exited with code 9")
+    expect tool("status").stdout.contains("fail exited with code 9")
     expect tool("ask b --for 1h").exit_code == 3
     expect tool("check a").exit_code == 0
     expect tool("ask b --for 1h").exit_code == 0
@@ -341,5 +342,76 @@ test "a wrapper that's interrupted or killed leaves its collector down until a c
     expect tool("ask b --for 1h").exit_code == 3
     expect tool("check a").exit_code == 0
     expect tool("ask b --for 1h").exit_code == 0
+  })
+}
+
+// Long enough for another command to finish, but not for the paused file operation to time out.
+const pause = 5s
+
+test "of two requests that are safe only separately, exactly one is granted" {
+  with_site(() => {
+    (first, second) = each(("a", "b"), ("b", "c"), ("c", "d"))
+    operation = each(1..=90)
+    (paused, other) = sim.pause_at_file_operation(
+      operation,
+      pause,
+      () => tool("run {first} --for 1h -- fail"),
+      _ => tool("run {second} --for 1h -- fail"),
+    )
+
+    if operation == 90 { expect other is none }  // So no operation was left out.
+    if other is some(outcome) {
+      expect [paused.exit_code, outcome.exit_code].sorted() == [1, 3]
+    }
+  })
+}
+
+test "when all four ask at once, those that are granted leave enough coverage" {
+  with_site(() => {
+    names = ["a", "b", "c", "d"]
+    outcomes = simulate(only: [], () => {
+      tasks.map_index(4, index => tool("run {names[index]} --for 1h -- patch").exit_code)
+    })
+
+    // These are the only safe sets to which no other collector could be added.
+    expect outcomes == [0, 3, 0, 3] or outcomes == [0, 3, 3, 0] or outcomes == [3, 0, 3, 3]
+  })
+}
+
+test "a report isn't lost to another command that saves at the same time" {
+  with_site(() => {
+    expect tool("down a --reason fire").exit_code == 0
+    command = each("down b --reason fire", "check a", "run d --for 1h -- fail")
+    operation = each(1..=90)
+    (_, other) = sim.pause_at_file_operation(
+      operation,
+      pause,
+      () => tool(command),
+      _ => tool("down c --reason fire"),
+    )
+
+    if operation == 90 { expect other is none }
+    if other is some(outcome) { expect outcome.exit_code == 0 and is_down("c") }
+  })
+}
+
+test "whatever fails, a collector whose script started is down until a check passes" {
+  with_site(() => {
+    _ = simulate(() => tool("run a --for 1h -- patch"))
+    power_loss()
+    if Exec.calls.has(["patch"]) and not Exec.calls.has(["probe", "a"]) { expect is_down("a") }
+
+    // Nothing is left locked or damaged.
+    expect tool("check a").exit_code == 0
+    expect tool("ask b --for 1h").exit_code == 0
+  })
+}
+
+test "whatever fails, a collector that never passes its check is never restored" {
+  with_site(() => {
+    Exec.register("probe", Script { code: 1 })
+    _ = simulate(() => tool("run a --for 1h -- patch"))
+    power_loss()
+    if Exec.calls.has(["patch"]) { expect is_down("a") }
   })
 }

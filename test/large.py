@@ -1,0 +1,42 @@
+#!/usr/bin/env python3
+# Runs each command on a large site: 1,000 collectors, 5,000 substations and 90 days of cuts.
+import datetime, json, os, subprocess, time
+
+names = [f"c{number}" for number in range(1000)]
+substations = {
+    f"s{number}": {"required": 2, "collectors": [names[(number + step) % 1000] for step in range(4)]}
+    for number in range(5000)
+}
+
+# Neighbors take turns, so each substation has exactly one collector without power at any time.
+start = datetime.datetime.now(datetime.timezone.utc) - datetime.timedelta(hours=1)
+hours = [(start + datetime.timedelta(hours=hour)).isoformat() for hour in range(90 * 24 + 3)]
+cuts = {
+    name: [{"from": hours[hour], "until": hours[hour + 2]} for hour in range(number % 4 * 2, 90 * 24, 8)]
+    for number, name in enumerate(names)
+}
+
+os.mkdir("site")
+with open("site/coverage.json", "w") as file:
+    json.dump({"collectors": {name: {"check": ["true"]} for name in names}, "substations": substations}, file)
+with open("site/power-cuts.json", "w") as file:
+    json.dump(cuts, file)
+
+
+def run(command, exit_code):
+    began = time.monotonic()
+    result = subprocess.run([os.environ["PROGRAM"], "site", *command.split()], capture_output=True, text=True)
+    assert result.returncode == exit_code, (command, result.returncode, result.stderr)
+    print(f"{command}: {time.monotonic() - began:.2f} s")
+    return result
+
+
+run("init", 0)
+run("run c10 --for 1h -- true", 0)
+run("ask c10 --for 2160h", 0)
+run("down c10 --reason fire", 0)
+# Three sets of four neighbors have both c10 and c11, and five substations use each set.
+assert run("run c11 --for 24h -- true", 3).stderr.count("refused") == 15
+run("down c11 --reason fire", 0)
+assert run("status", 0).stdout.count("Warning") == 15
+run("check c10", 0)
