@@ -28,13 +28,13 @@ fn read_facts(folder: Path, locked: Store) -> Facts {
   Facts { map, cuts, ledger: locked.load(), now: Clock.now() }
 }
 
-// Fails unless every substation can do without the collector for this window.
-fn expect_coverage(facts: Facts, collector: Str, window: Window) {
+// Fails unless the collector's substations keep enough coverage, with the ledger as proposed.
+fn expect_coverage(facts: Facts, proposed: Ledger, collector: Str, window: Window) {
   // Otherwise, renaming a collector that's down would make it count as available.
-  for name, _ in facts.ledger.outages { facts.map.expect_collector(name, "outages.json") }
+  for name, _ in proposed.outages { facts.map.expect_collector(name, "outages.json") }
 
-  down = facts.ledger.down()
-  shortages = coverage.shortages_without(collector, facts.map.substations, down, facts.cuts, window)
+  down = proposed.down()
+  shortages = coverage.shortages_around(collector, facts.map.substations, down, facts.cuts, window)
   if shortages.is_empty() { return }
 
   reasons = shortages.map(shortage => {
@@ -56,21 +56,27 @@ pub fn init(folder: Path) -> Exit {
   :ok
 }
 
-// Decides a request, and returns the collector's turn if it can be granted.
-fn approve(locked: Store, facts: Facts, collector: Str, window: Window) -> Turn {
+// Decides a request. If it can be granted, returns the collector's turn and the ledger to save.
+fn approve(
+  folder: Path,
+  locked: Store,
+  collector: Str,
+  duration: Duration,
+  script: Str,
+) -> (Turn, Ledger) {
+  facts = read_facts(folder, locked)
   facts.map.expect_collector(collector, "the command")
   turn = take_turn(locked, collector)
-  expect_coverage(facts, collector, window)
-  turn
+  window = Window { from: facts.now, until: facts.now + duration }
+  var proposed = copy facts.ledger
+  proposed.record(collector, :maintenance(script, window.until), facts.now)
+  expect_coverage(facts, proposed, collector, window)
+  (turn, proposed)
 }
 
 pub fn ask(folder: Path, collector: Str, duration: Duration) -> Exit {
-  locked = store.lock(folder)
-  facts = read_facts(folder, locked)
-  window = Window { from: facts.now, until: facts.now + duration }
-  turn = approve(locked, facts, collector, window)
-  _ = take turn
-  _ = take locked
+  approval = approve(folder, store.lock(folder), collector, duration, "")
+  _ = take approval
   tell("{collector} could be taken offline now, but nothing is reserved")
   :ok
 }
@@ -79,11 +85,8 @@ pub fn ask(folder: Path, collector: Str, duration: Duration) -> Exit {
 // is judged with this collector down.
 fn grant(folder: Path, collector: Str, duration: Duration, script: Str) -> Turn {
   locked = store.lock(folder)
-  var facts = read_facts(folder, locked)
-  window = Window { from: facts.now, until: facts.now + duration }
-  turn = approve(locked, facts, collector, window)
-  facts.ledger.record(collector, :maintenance(script, window.until), facts.now)
-  locked.save(facts.ledger)
+  (turn, proposed) = approve(folder, locked, collector, duration, script)
+  locked.save(proposed)
   turn
 }
 

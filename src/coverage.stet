@@ -45,21 +45,19 @@ pub fn Substation.first_shortage(
   moments.filter(moment => @available(down, cuts, moment) < @required).min()
 }
 
-// Returns what would stand in the way of taking this collector offline for the window: the first
-// shortage of each substation that it covers. Trouble elsewhere is no reason to refuse it.
-pub fn shortages_without(
+// Returns the first shortage of each substation that this collector covers. Trouble elsewhere is no
+// reason to refuse its request. `down` is what would be down if that were granted.
+pub fn shortages_around(
   collector: Str,
   substations: Map<Text, Substation>,
   down: Set<Text>,
   cuts: PowerCuts,
   window: Window,
 ) -> List<Shortage> {
-  var offline = copy down
-  offline.add(collector)
   var shortages = List<Shortage>()
   for name, substation in substations {
     if not substation.collectors.has(collector) { continue }
-    if substation.first_shortage(offline, cuts, window) is some(at) {
+    if substation.first_shortage(down, cuts, window) is some(at) {
       shortages.push(Shortage { substation: name, at })
     }
   }
