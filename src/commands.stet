@@ -30,6 +30,14 @@ fn read_facts(folder: Path, locked: Store) -> Facts {
 
 // Fails unless the collector's substations keep enough coverage, with the ledger as proposed.
 fn expect_coverage(facts: Facts, proposed: Ledger, collector: Str, window: Window) {
+  claim if succeeds {
+    coverage.is_safe(collector, facts.map.substations, proposed.down(), facts.cuts, window)
+  }
+
+  claim if fails Refused(_) {
+    not coverage.is_safe(collector, facts.map.substations, proposed.down(), facts.cuts, window)
+  }
+
   // Otherwise, renaming a collector that's down would make it count as available.
   for name, _ in proposed.outages { facts.map.expect_collector(name, "outages.json") }
 
@@ -84,6 +92,25 @@ pub fn ask(folder: Path, collector: Str, duration: Duration) -> Exit {
 // Decides a request and records its outage under one hold of the lock, so that the next request
 // is judged with this collector down.
 fn grant(folder: Path, collector: Str, duration: Duration, script: Str) -> Turn {
+  claim if succeeds { Store.save returned _ and result.collector == collector }
+  claim store.lock.calls.size <= 1
+
+  // What's saved is what was loaded, plus this collector.
+  claim before Store.save(_, saved) {
+    last Store.load returned loaded and every name: Text {
+      saved.outages.has(name) == (loaded.outages.has(name) or name == collector)
+    }
+  }
+
+  // It's safe for all of the time that was asked for.
+  claim before Store.save(_, saved) {
+    last read_facts returned facts
+      and coverage.is_safe(collector, facts.map.substations, saved.down(), facts.cuts, Window {
+        from: facts.now,
+        until: facts.now + duration,
+      })
+  }
+
   locked = store.lock(folder)
   (turn, proposed) = approve(folder, locked, collector, duration, script)
   locked.save(proposed)

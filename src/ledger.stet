@@ -13,12 +13,15 @@ pub type Cause =
 pub data Outage { revision: Int, since: Moment, cause: Cause }
 
 pub type Ledger { pub readonly outages: Map<Text, Outage>, last_revision: Int }
+  claim every _, outage in @outages { outage.revision <= @last_revision }
 
 pub Ledger is Json { is_saved = true }
 
 pub fn Ledger.new() -> Ledger { Ledger { outages: Map(), last_revision: 0 } }
 
 pub fn Ledger.down(self) -> Set<Text> {
+  claim every name: Text { result.has(name) == @outages.has(name) }
+
   var names = Set<Text>()
   for name, _ in @outages { names.add(name) }
   names
@@ -26,6 +29,12 @@ pub fn Ledger.down(self) -> Set<Text> {
 
 // Lists the collector as down. If it's down already, only the cause and the revision change.
 pub fn Ledger.record(edit self, collector: Str, take cause: Cause, now: Moment) {
+  claim every name: Text {
+    @outages.has(name) == ((old @outages).has(name) or name == collector)
+  }
+
+  claim @outages.has(collector) and @outages[collector].revision > old @last_revision
+
   since = @outages.get(collector)?.since else now
   @last_revision += 1
   @outages[collector] = Outage { revision: @last_revision, since, cause }
@@ -36,6 +45,11 @@ pub fn Ledger.revision(self, collector: Str) -> Int? { @outages.get(collector)?.
 // Ends an outage after a check has passed. `checked` is its revision from before the check began.
 // If a fault has been reported since, the check may have missed it, so this returns false.
 pub fn Ledger.restore(edit self, collector: Str, checked: Int?) -> Bool {
+  claim result == ((old @outages).get(collector)?.revision == checked)
+  claim every name: Text {
+    @outages.has(name) == ((old @outages).has(name) and not (result and name == collector))
+  }
+
   if @revision(collector) != checked { return false }
   _ = @outages.swap_remove(collector)
   true

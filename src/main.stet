@@ -5,7 +5,26 @@ import cli
 import error
 import io
 import ./commands { Exit }
+import ./programs
 import ./report { tell }
+import ./store { Store }
+
+// A script only starts once its collector's outage has been granted and saved.
+claim before programs.run_script(_, turn) {
+  any commands.grant(_, collector, _, _) returned _ { collector == turn.collector }
+}
+
+// No command drops an outage, unless that collector has just passed its check. The first case is
+// `init`, which has found that there's no ledger yet.
+claim before Store.save(_, saved) {
+  (last io.exists returned false)
+    or (last Store.load returned loaded and every name, _ in loaded.outages {
+      saved.outages.has(name)
+        or (last programs.run_check(_, checked, _) returned :succeeded and checked == name)
+    })
+}
+
+claim never uses io.save except [Store.save]
 
 // Takes a collector offline only while every substation keeps enough coverage.
 data Options {

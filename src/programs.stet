@@ -67,6 +67,8 @@ fn collector_variable(name: Str) -> exec.EnvVar { exec.any_env("SAFE_OFFLINE_COL
 fn command_of(words: [Text]) -> Command { exec.any_program(words[0], words[1..]) }
 
 fn ending_of(status: exec.ExitStatus) -> Ending {
+  claim (result is :succeeded) == (status is :exited(0))
+
   match status {
     :exited(0) => :succeeded
     :exited(code) => :failed("exited with code {code}")

@@ -35,7 +35,11 @@ pub fn Store.load(self) -> Ledger {
 }
 
 // When this returns, the ledger will survive a power failure.
-pub fn Store.save(self, ledger: Ledger) { io.save(@ledger_path(), json.encode(ledger) + "\n") }
+pub fn Store.save(self, ledger: Ledger) {
+  claim if succeeds { io.save(_, _, true) returned _ }
+
+  io.save(@ledger_path(), json.encode(ledger) + "\n")
+}
 
 // The sole right to work on one collector. The kernel ends it when its process does, so there are
 // no process IDs or expiry times to go stale.
@@ -47,6 +51,8 @@ pub type Turn { pub readonly collector: Text, lock: io.Lock, pub readonly script
 // Returns none if a script or a check is running for this collector. A turn is only ever taken
 // under the site's lock, so one that's taken just to look keeps nobody out.
 pub fn Store.take_turn(self, collector: Str) -> Turn? {
+  claim if succeeds and result is some(turn) { turn.collector == collector }
+
   held = try try_lock("{@folder}/{collector}.turn")
   script_path: Path = "{@folder}/{collector}.script"
   if try_lock(script_path) is none { return none }
