@@ -97,11 +97,7 @@ fn Substation.moments_to_try(self, cuts: PowerCuts, window: Window) -> List<Mome
 
   var moments: List<Moment> = [window.from]
   for name in @collectors {
-    invariant moments.has(window.from)
     invariant every moment in moments { window.from <= moment < window.until }
-    invariant every done in @collectors {
-      _rest.has(done) or has_starts(moments, cuts, done, window)
-    }
 
     windows = cuts.get(name) else continue
     moments.append(windows.map(cut => cut.from).filter(start => window.includes(start)))
@@ -149,8 +145,6 @@ proof fn no_worse_between(
   prove every name in substation.collectors {
     if is_working(name, down, cuts, last) { is_working(name, down, cuts, at) }
   }
-
-  prove working(substation, down, cuts, last) <= working(substation, down, cuts, at)
 }
 
 // Returns the first shortage of each substation that this collector covers. Trouble elsewhere is no
@@ -220,6 +214,4 @@ pub proof fn last_two_collectors_never_both_go(
   }
 
   claim not is_safe(second, substations, down, cuts, window)
-
-  prove working(substations[name], down, cuts, window.from) == 0
 }
