@@ -27,3 +27,21 @@
 6. If the map, the schedule or the record of outages is missing or can't be understood, nothing is
    granted.
 7. A refusal for lack of coverage names a substation that really would be short.
+
+## Other rules that a user would notice
+
+- A cut includes its start and not its end, and so does the time that a request asks for.
+- A substation that is short only blocks requests for its own collectors.
+- A script that fails or is interrupted isn't followed by a check, since it may have set off a reboot
+  that is still to come. Someone has to run `check`.
+- A script that is missing or isn't executable is rejected before any outage is recorded.
+- A collector has one script or check at a time. A second is refused, and doesn't wait.
+- `down` is never refused, even during maintenance. `status` shows only a collector's latest cause.
+- A name that isn't a collector in the map is an error, wherever it appears. So a collector can only
+  be renamed or removed while it's available. To retire a dead one, take it out of its substations,
+  make its check `["true"]`, run `check`, and then remove it from the map and the schedule.
+- Collector names have only ASCII letters, digits, `-`, `_` and `.`.
+- A lost record of outages is an error until someone runs `init`, which never replaces one. After
+  that, run `check` on every collector.
+- Times in the schedule need a UTC offset. Times are printed in UTC.
+- `status` exits with 0 even when it warns.
