@@ -72,6 +72,14 @@ fn approve(
   duration: Duration,
   script: Str,
 ) -> (Turn, Ledger) {
+  // Nothing stricter than the request is judged, so a refusal is about this request.
+  claim before expect_coverage(known, judged, asked, during) {
+    asked == collector
+      and during.from == known.now
+      and during.until == known.now + duration
+      and every name, _ in judged.outages { name == collector or known.ledger.outages.has(name) }
+  }
+
   facts = read_facts(folder, locked)
   facts.map.expect_collector(collector, "the command")
   turn = take_turn(locked, collector)
