@@ -97,6 +97,7 @@ fn Substation.moments_to_try(self, cuts: PowerCuts, window: Window) -> List<Mome
 
   var moments: List<Moment> = [window.from]
   for name in @collectors {
+    // A cut that began earlier is covered by trying the window's own start.
     invariant every moment in moments { window.from <= moment < window.until }
 
     windows = cuts.get(name) else continue
