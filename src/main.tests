@@ -1,5 +1,6 @@
 // These tests run the real main on a simulated machine.
 import exec { Script }
+import io
 import sim
 import tasks
 import unix
@@ -363,6 +364,59 @@ test "of two requests that are safe only separately, exactly one is granted" {
     if other is some(outcome) {
       expect [paused.exit_code, outcome.exit_code].sorted() == [1, 3]
     }
+  })
+}
+
+// Now Benoni can spare both c and d, except during b's cut. Returns when that starts.
+fn schedule_later_clash() -> Text {
+  edit_map(`"required": 2`, `"required": 1`)
+  schedule_cut(["b"], 2h)
+}
+
+test "of two requests that clash only during a later cut, exactly one is granted" {
+  run_as_written()  // The test above damages the same inputs.
+  with_site(() => {
+    at = schedule_later_clash()
+    operation = each(1..=90)
+    (paused, other) = sim.pause_at_file_operation(
+      operation,
+      pause,
+      () => tool("run c --for 3h -- fail"),
+      _ => tool("run d --for 3h -- fail"),
+    )
+
+    if operation == 90 { expect other is none }
+    if other is some(outcome) {
+      expect [paused.exit_code, outcome.exit_code].sorted() == [1, 3]
+      expect (paused.stderr + outcome.stderr).contains("Benoni dark at {at}")
+      expect Exec.calls == [["fail"]] and is_down("c") != is_down("d")
+    }
+  })
+}
+
+test "simultaneous requests clash over a later cut only if they last into it" {
+  with_site(() => {
+    _ = schedule_later_clash()
+    (length, expected) = each(("119m", [0, 0]), ("121m", [0, 3]))
+    names = ["c", "d"]
+    outcomes = simulate(only: [], () => {
+      tasks.map_index(2, index => tool("run {names[index]} --for {length} -- patch").exit_code)
+    })
+
+    expect outcomes.sorted() == expected
+  })
+}
+
+test "a request that waits for the lock is judged by the schedule and the time when it gets it" {
+  with_site(() => {
+    is_cut_added_meanwhile = each(false, true)
+    if not is_cut_added_meanwhile { _ = schedule_cut(["b"], 65m) }
+    held = io.lock("site/state/")
+    waiting = start_command("site run a --for 1h -- patch")
+    wait(10m)
+    if is_cut_added_meanwhile { _ = schedule_cut(["b"], 55m) }
+    _ = take held
+    expect waiting.wait_for_exit(1h) == 3 and Exec.calls.is_empty()
   })
 }
 

@@ -1,27 +1,40 @@
 #!/bin/sh
-# Twenty real processes ask at once for collectors of a substation that can spare three.
+# Twenty real processes ask at once for collectors of a substation that can spare only a few.
 set -eu
 
 mkdir site
-names=$(seq -f '"c%g"' 20 | paste -sd,)
-collectors=$(seq -f '"c%g": {"check": ["true"]}' 20 | paste -sd,)
+names=$(seq -f '"c%g"' 22 | paste -sd,)
+collectors=$(seq -f '"c%g": {"check": ["true"]}' 22 | paste -sd,)
 cat > site/coverage.json <<END
-{"collectors": {$collectors}, "substations": {"Soweto": {"required": 17, "collectors": [$names]}}}
+{"collectors": {$collectors}, "substations": {"Soweto": {"required": 19, "collectors": [$names]}}}
 END
-echo '{}' > site/power-cuts.json
 
-for round in 1 2 3 4 5; do
-  rm -rf site/state
+# Takes how long each request asks for, and how many of them should be granted.
+race() {
+  rm -rf site/state ran log
   "$PROGRAM" site init
 
   # Each script fails, so its collector stays down for the rest of the round.
   for number in $(seq 20); do
-    "$PROGRAM" site run "c$number" --for 1h -- sh -c 'echo ran; exit 1' >> "ran$round" 2>> "log$round" &
+    "$PROGRAM" site run "c$number" --for "$1" -- sh -c 'echo ran; exit 1' >> ran 2>> log &
   done
   wait
 
-  granted=$(wc -l < "ran$round")
-  refused=$(grep -c 'refused: it would leave Soweto short' "log$round")
+  granted=$(wc -l < ran)
+  refused=$(grep -c 'refused: it would leave Soweto short' log)
   down=$("$PROGRAM" site status | grep -c 'is down since')
-  [ "$granted $refused $down" = "3 17 3" ] || { cat "log$round"; exit 1; }
+  [ "$granted $refused $down" = "$2 $((20 - $2)) $2" ] || { cat log; exit 1; }
+}
+
+echo '{}' > site/power-cuts.json
+for _ in 1 2 3 4 5; do race 1h 3; done
+
+# Soweto can still spare three now, but only one during a cut of the other two collectors.
+from=$(date -u -d '2 hours' +%FT%TZ)
+cut="[{\"from\": \"$from\", \"until\": \"$(date -u -d '4 hours' +%FT%TZ)\"}]"
+echo "{\"c21\": $cut, \"c22\": $cut}" > site/power-cuts.json
+race 1h 3
+for _ in 1 2 3 4 5; do
+  race 3h 1
+  [ "$(grep -c "Soweto short at $from" log)" = 19 ] || { cat log; exit 1; }
 done
