@@ -36,6 +36,9 @@
   that is still to come. Someone has to run `check`.
 - A script that is missing or isn't executable is rejected before any outage is recorded.
 - A collector has one script or check at a time. A second is refused, and doesn't wait.
+- If there's a real limit on file size, a script's mark lowers it by up to 0.1%.
+- A script's mark is only looked for in this /proc. With `hidepid`, or from another container, only
+  the lock shows that another user's script has left something running.
 - `down` is never refused, even during maintenance. `status` shows only a collector's latest cause.
 - A name that isn't a collector in the map is an error, wherever it appears. So a collector can only
   be renamed or removed while it's available. To retire a dead one, take it out of its substations,

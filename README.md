@@ -59,6 +59,12 @@ A script has to wait for its own work, including a reboot that it sets off. What
 running when it exits is left alone, so it may restart the collector. If the wrapper is interrupted
 or killed, the script and all that it started get SIGTERM, and SIGKILL ten seconds later.
 
+That's done by a *tracker*, the process `stet-exec` between the wrapper and the script. If the
+tracker is killed, what the script started runs on, and `check` and `run` are refused until it has
+ended. Those processes are known by two things that they inherit: a lock on descriptor 3, and a
+*mark*, which is a limit on file size (`ulimit -f`) too large to matter. One that has lost both, as
+it may under sudo, is missed. So is work that's handed to another program, such as systemd or sshd.
+
 ## What's proved and what's tested
 
 Proved, for every map, schedule and record of outages once they've been read:

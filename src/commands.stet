@@ -6,7 +6,7 @@ import ./ledger { Cause, Ledger }
 import ./programs
 import ./report { tell }
 import ./site { Collector, CoverageMap }
-import ./store { Store, Turn }
+import ./store { Busy, Store, Turn }
 
 pub table Exit  | code: u8 {
   ok            | 0
@@ -54,8 +54,9 @@ fn expect_coverage(facts: Facts, proposed: Ledger, collector: Str, window: Windo
 }
 
 fn take_turn(locked: Store, collector: Str) -> Turn {
-  locked.take_turn(collector)
-    else fail Refused { reasons: ["a script or a check is still running for {collector}"] }
+  locked.take_turn(collector) catch Busy(busy) {
+    fail Refused { reasons: [report.describe_busy(collector, busy)] }
+  }
 }
 
 pub fn init(folder: Path) -> Exit {
@@ -196,13 +197,17 @@ pub fn status(folder: Path, ahead: Duration) -> Exit {
   :ok
 }
 
+fn why_busy(locked: Store, collector: Str) -> Busy? {
+  _turn = locked.take_turn(collector) catch Busy(busy) { return busy }
+  none
+}
+
 fn status_lines(folder: Path, ahead: Duration) -> List<Text> {
   locked = store.lock(folder)
   facts = read_facts(folder, locked)
   var lines = List<Text>()
   for name, outage in facts.ledger.outages {
-    is_busy = locked.take_turn(name) is none
-    lines.push(report.describe_outage(name, outage, is_busy, facts.now))
+    lines.push(report.describe_outage(name, outage, why_busy(locked, name), facts.now))
   }
 
   if lines.is_empty() { lines.push("No collector is recorded as down.") }

@@ -28,7 +28,12 @@ const coverage_map = """
   """
 
 fn with_site(scene: fn()) {
-  files: [(Str, [u8])] = [("site/coverage.json", coverage_map), ("site/power-cuts.json", "\{}")]
+  files: [(Str, [u8])] = [
+    ("site/coverage.json", coverage_map),
+    ("site/power-cuts.json", "\{}"),
+    ("/proc/1/limits", "Max file size  unlimited  unlimited  bytes\n"),
+  ]
+
   scenarios.run(main, autostart: false, files: files, () => {
     Exec.register("probe", Script {})
     Exec.register("patch", Script { steps: [:sleep(10m)] })
@@ -343,6 +348,45 @@ test "a wrapper that's interrupted or killed leaves its collector down until a c
     expect tool("ask b --for 1h").exit_code == 3
     expect tool("check a").exit_code == 0
     expect tool("ask b --for 1h").exit_code == 0
+  })
+}
+
+// Kills a's wrapper, and has /proc show a process 77 with its script's mark and this status.
+fn leave_helper(status: Str) {
+  patching = start_command("site run a --for 1h -- patch")
+  wait(1m)
+  patching.signal(:kill)
+  wait(1m)
+  mark = Exec.start_settings[0].limits[0].soft
+  write_file("/proc/77/limits", "Max cpu time  9  9  seconds\nMax file size  {mark}  unlimited\n")
+  write_file("/proc/77/status", status)
+}
+
+const sleeping = "State:\tS (sleeping)\nThreads:\t1\n"
+
+test "a killed script's helper keeps checks and scripts off its own collector until it ends" {
+  with_site(() => {
+    leave_helper(each(sleeping, "State:\tZ (zombie)\nThreads:\t2\n"))
+    expect tool("down a --reason fire").exit_code == 0
+    for command in ["check a", "run a --for 1h -- patch"] {
+      refusal = tool(command)
+      expect refusal.exit_code == 3 and refusal.stderr.contains("still running (77)")
+    }
+
+    expect Exec.calls == [["patch"]]
+    expect tool("run c --for 1h -- patch").exit_code == 0
+
+    write_file("/proc/77/status", "State:\tZ (zombie)\nThreads:\t1\n")
+    expect tool("check a").exit_code == 0
+  })
+}
+
+test "if the processes can't be listed, a killed script isn't taken to have ended" {
+  with_site(() => {
+    leave_helper(sleeping)
+    io.remove_tree("/proc")
+    expect_error("check a", "/proc")
+    expect Exec.calls == [["patch"]]
   })
 }
 

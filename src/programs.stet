@@ -2,6 +2,7 @@
 import error
 import exec
 import sockets
+import ./marks
 import ./site { Collector }
 import ./store { Turn }
 
@@ -22,6 +23,8 @@ pub fn run_script(script: [Text], turn: Turn) -> Ending {
     :failed(cause) => return ending_of(:failed(cause))
   }
 
+  mark = marks.new()
+  turn.record_mark(mark.soft)
   options = exec.Start {
     input: :inherit,
     output: :inherit,
@@ -35,6 +38,8 @@ pub fn run_script(script: [Text], turn: Turn) -> Ending {
     extra_fds: [lock.id()],
     parent_death_signal: :term,
     ends_group: :after(grace),
+    // The process that does the stopping may be killed too.
+    limits: [mark],
   }
 
   (status, _) = sockets.until_signal([:term, :int, :hup], grace * 3, () => {
@@ -42,8 +47,7 @@ pub fn run_script(script: [Text], turn: Turn) -> Ending {
     (exec.run(command_of(script), options, stop: stop) catch e { e.result }).status
   })
 
-  // A collector that the script restarted has inherited the lock, and would hold it forever.
-  if status is :exited(_) { turn.script_lock.unlock() }
+  if status is :exited(_) { turn.forget_script() }
   ending_of(status)
 }
 

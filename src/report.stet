@@ -4,6 +4,7 @@ import printf
 import time
 import ./coverage { PowerCuts, Shortage, Substation }
 import ./ledger { Outage }
+import ./store { Busy }
 
 // Messages go to standard error, since standard output belongs to the script.
 pub fn tell(message: Str) { io.print_error("safe-offline: {message}") }
@@ -43,10 +44,19 @@ pub fn describe_shortage(
   "{shortage.substation} {state} at {format_time(shortage.at)}, with {counts} ({why})"
 }
 
-// `is_busy` says whether a script or a check is running for the collector.
-pub fn describe_outage(collector: Str, outage: Outage, is_busy: Bool, now: Moment) -> Text {
+pub fn describe_busy(collector: Str, busy: Busy) -> Text {
+  match busy {
+    :taken => "a script or a check is still running for {collector}"
+    :left_running(pids) => {
+      which = if pids.is_empty() { "" } else { " ({pids.map(pid => "{pid}").join(" ")})" }
+      "{collector}'s script wasn't seen to exit, and has processes still running{which}"
+    }
+  }
+}
+
+pub fn describe_outage(collector: Str, outage: Outage, busy: Busy?, now: Moment) -> Text {
   cause = match outage.cause {
-    :maintenance(script, _) if not is_busy => "{script} died, or its wrapper did"
+    :maintenance(script, _) if busy != :taken => "{script} died, or its wrapper did"
     :maintenance(script, due) if now >= due => "{script} is overdue since {format_time(due)}"
     :maintenance(script, due) => "{script} is running, and is due by {format_time(due)}"
     :script_failed(script, how) => "{script} {how}"

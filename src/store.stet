@@ -3,6 +3,7 @@ import error
 import io
 import json
 import ./ledger { Ledger }
+import ./marks
 
 // Holds the site's lock until it's dropped. It's the only way to reach the ledger, so nobody else
 // can change that between a load and a save. Don't keep one while another program runs.
@@ -45,23 +46,44 @@ pub fn Store.save(self, ledger: Ledger) {
 // no process IDs or expiry times to go stale.
 //
 // It has two locks. This process keeps `lock` for the whole turn. It shares `script_lock` with the
-// script's processes, which may outlive it, and releases that one when the script exits.
-pub type Turn { pub readonly collector: Text, lock: io.Lock, pub readonly script_lock: io.File }
+// script's processes, which may outlive it. They may also close their copies, so that lock's folder
+// names the mark of each script that wasn't seen to exit.
+pub type Turn {
+  pub readonly collector: Text,
+  lock: io.Lock,
+  pub readonly script_lock: io.File,
+  script_folder: Path,
+}
 
-// Returns none if a script or a check is running for this collector. A turn is only ever taken
-// under the site's lock, so one that's taken just to look keeps nobody out.
-pub fn Store.take_turn(self, collector: Str) -> Turn? {
-  claim if succeeds and result is some(turn) { turn.collector == collector }
+// Why a collector's turn can't be taken: another command has it, or a script has left processes
+// without being seen to exit. One that has the script's lock but not its mark isn't listed.
+pub type Busy = taken | left_running(pids: List<Int>)
 
-  held = try try_lock("{@folder}/{collector}.turn")
-  script_path: Path = "{@folder}/{collector}.script"
-  if try_lock(script_path) is none { return none }
+// A turn is only ever taken under the site's lock, so one that's taken just to look keeps nobody
+// out.
+pub fn Store.take_turn(self, collector: Str) -> Turn {
+  claim if succeeds { result.collector == collector }
+
+  held = try_lock("{@folder}/{collector}.turn") else fail Busy.taken
+  script_folder: Path = "{@folder}/{collector}.script"
+  is_free = try_lock(script_folder) is not none
+  pids = marks.find_processes(io.list_names(script_folder))
+  if not is_free or not pids.is_empty() { fail Busy.left_running(pids) }
 
   // A shared lock is enough to fail the test above, and can be taken without write access.
-  script_lock = io.open(script_path)
+  script_lock = io.open(script_folder)
   script_lock.lock(wait: 0s, shared: true)
-  Turn { collector, lock: held, script_lock }
+  Turn { collector, lock: held, script_lock, script_folder }
 }
+
+// Call this before the script starts. It needs no sync, since no process survives a power failure.
+pub fn Turn.record_mark(self, mark: Int) {
+  io.make_folders("{@script_folder}/{mark}", durable: false)
+}
+
+// Call this once the script has exited. A collector that it restarted has inherited its lock and
+// its mark, and would keep them forever.
+pub fn Turn.forget_script(self) { io.remove_tree(@script_folder, durable: false) }
 
 // Locks are folders, since a user who may only read one can lock it, whichever team made it.
 fn try_lock(folder: Path) -> io.Lock? {

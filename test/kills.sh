@@ -1,0 +1,107 @@
+#!/bin/sh
+# Kills the wrapper and its tracker, which is the process between it and the script, with SIGKILL.
+set -eu
+
+die() { echo "$*"; exit 1; }
+
+expect_exit() {
+  expected=$1
+  shift
+  code=0
+  "$PROGRAM" site "$@" > out 2> err || code=$?
+  [ "$code" = "$expected" ] || die "$*: expected exit code $expected, but got $code: $(cat err)"
+}
+
+eventually() {
+  for _ in $(seq 600); do
+    if "$@" > /dev/null 2>&1; then return; fi
+    sleep 0.05
+  done
+  die "never happened: $*"
+}
+
+is_running() { grep -qs '^State:[^Z]*$' "/proc/$1/status"; }
+is_gone() { ! is_running "$1"; }
+
+# Runs a shell line as a's script, and waits for it to start ./helper.
+start() {
+  rm -f helper.pid finish stopped
+  "$PROGRAM" site run a --for 1h -- sh -c "$1" 2> log &
+  wrapper=$!
+  eventually test -s helper.pid
+  helper=$(cat helper.pid)
+  tracker=$(pgrep -P $wrapper)
+}
+
+# The helper goes on to stop the collector. No check may pass before it has.
+expect_checks_to_wait() {
+  wait $wrapper || true
+  eventually is_gone "$tracker"
+  expect_exit 3 check a
+  grep -q "still running (.*$helper" err || die "the helper isn't named: $(cat err)"
+  expect_exit 3 run a --for 1h -- true
+  expect_exit 3 ask b --for 1h
+  touch finish
+  eventually "$PROGRAM" site check a
+  [ -e stopped ] || die "a check passed while the helper was running"
+  expect_exit 0 ask b --for 1h
+}
+
+mkdir site
+cat > site/coverage.json <<'END'
+{
+  "collectors": {"a": {"check": ["true"]}, "b": {"check": ["true"]}},
+  "substations": {"Soweto": {"required": 1, "collectors": ["a", "b"]}}
+}
+END
+echo '{}' > site/power-cuts.json
+expect_exit 0 init
+
+cat > helper <<'END'
+#!/bin/sh
+echo $$ > helper.pid
+for _ in $(seq 1200); do [ -e finish ] || sleep 0.05; done
+touch stopped
+END
+chmod +x helper
+
+echo "A helper that has closed its copy of the lock outlives the wrapper and the tracker."
+start 'exec 3>/dev/null; ./helper; true'
+kill -KILL "$tracker" $wrapper
+expect_checks_to_wait
+
+echo "One that has also left its session and its variables outlives the tracker alone."
+start 'exec 3<&-; setsid env -i PATH="$PATH" ./helper; true'
+kill -KILL "$tracker"
+expect_checks_to_wait
+
+echo "One that has changed its mark still holds the lock."
+start 'ulimit -f 1000; ./helper; true'
+kill -KILL "$tracker"
+wait $wrapper || true
+expect_exit 3 check a
+touch finish
+eventually "$PROGRAM" site check a
+[ -e stopped ] || die "a check passed while the helper was running"
+
+echo "Helpers that each start the next and exit can't slip past the search."
+cat > relay <<'END'
+#!/bin/sh
+if [ -e finish ] || [ "$1" = 0 ]; then touch stopped; else ./relay $(($1 - 1)) & fi
+END
+chmod +x relay
+start 'exec 3<&-; ./relay 50000; echo $$ > helper.pid; exec sleep 60'
+kill -KILL "$tracker"
+wait $wrapper || true
+for _ in $(seq 30); do expect_exit 3 check a; done
+touch finish
+eventually test -e stopped
+eventually "$PROGRAM" site check a
+
+echo "A script is marked under a real limit on file size too."
+(
+  ulimit -f 1000000
+  start 'exec 3<&-; ./helper; true'
+  kill -KILL "$tracker"
+  expect_checks_to_wait
+)
