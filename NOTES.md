@@ -13,6 +13,10 @@
 - **May a script run on a collector that is already down?** Only under the same rule as any other
   request, since a collector that counts as down may in fact be the last one working. If its
   substation is short, repair it by hand and run `check`.
+- **Who decides that a process is a daemon, if its script wasn't seen to exit?** A person does, with
+  `release`, and rule 5 then rests on their word. The program can't tell a restarted collector from
+  a helper that's about to stop one. Without `release`, the only way out would be to stop a
+  collector that is working.
 
 ## Rules that must always hold
 
@@ -36,6 +40,8 @@
   that is still to come. Someone has to run `check`.
 - A script that is missing or isn't executable is rejected before any outage is recorded.
 - A collector has one script or check at a time. A second is refused, and doesn't wait.
+- `release` is refused while a wrapper or a check is running, and if it leaves out a marked process.
+  A process that has the lock but not the mark can't be released, and has to end.
 - If there's a real limit on file size, a script's mark lowers it by up to 0.1%.
 - A script's mark is only looked for in this /proc. With `hidepid`, or from another container, only
   the lock shows that another user's script has left something running.

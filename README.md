@@ -24,6 +24,7 @@ safe-offline example check jhb-1                           # jhb-1 is available 
 | `ask COLLECTOR --for 45m` | Gives the same answer, but reserves nothing |
 | `check COLLECTOR` | Runs the check. A pass makes the collector available, and a failure records it as down |
 | `down COLLECTOR --reason TEXT` | Records a fault, so that requests take it into account |
+| `release COLLECTOR PID…` | After a kill, says that these processes are daemons, and not a script's unfinished work. See below |
 | `status [--ahead 24h]` | Lists the outages, and warns of substations that are short, or will be if nothing comes back |
 | `init` | Starts the record of outages for a new site |
 
@@ -64,6 +65,10 @@ tracker is killed, what the script started runs on, and `check` and `run` are re
 ended. Those processes are known by two things that they inherit: a lock on descriptor 3, and a
 *mark*, which is a limit on file size (`ulimit -f`) too large to matter. One that has lost both, as
 it may under sudo, is missed. So is work that's handed to another program, such as systemd or sshd.
+
+If the wrapper is killed just as its script exits, nothing has seen that exit, so a collector that
+the script restarted looks like unfinished work too. The refusal lists the processes. Once you're
+sure that they're only daemons, name them all in `release`, and run `check`. They keep running.
 
 ## What's proved and what's tested
 

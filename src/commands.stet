@@ -54,9 +54,11 @@ fn expect_coverage(facts: Facts, proposed: Ledger, collector: Str, window: Windo
 }
 
 fn take_turn(locked: Store, collector: Str) -> Turn {
-  locked.take_turn(collector) catch Busy(busy) {
-    fail Refused { reasons: [report.describe_busy(collector, busy)] }
-  }
+  locked.take_turn(collector) catch Busy(busy) { fail refusal(collector, busy) }
+}
+
+fn refusal(collector: Str, busy: Busy) -> Refused {
+  Refused { reasons: [report.describe_busy(collector, busy)] }
 }
 
 pub fn init(folder: Path) -> Exit {
@@ -146,6 +148,14 @@ pub fn mark_down(folder: Path, collector: Str, reason: Str) -> Exit {
   site.read_map(folder).expect_collector(collector, "the command")
   record(folder, collector, :reported(reason))
   tell("{collector} counts as down until it passes its check")
+  :ok
+}
+
+// Lets a collector be checked, although its script has left these processes running.
+pub fn release(folder: Path, collector: Str, daemons: [Int]) -> Exit {
+  site.read_map(folder).expect_collector(collector, "the command")
+  store.lock(folder).release(collector, daemons) catch Busy(busy) { fail refusal(collector, busy) }
+  tell("{collector} can be checked now")
   :ok
 }
 

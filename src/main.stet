@@ -37,6 +37,7 @@ type Command =
   | ask(collector: Text, Request)  // say whether a collector could be taken offline now
   | check(collector: Text)  // run a collector's health check, and record what it finds
   | down(collector: Text, Fault)  // record that a collector has failed
+  | release(collector: Text, pids: Pids)  // say that a killed wrapper left only these daemons
   | status(Forecast)  // list the outages, and the substations that are or will be short
   | init  // start an empty record of outages, for a new site
 
@@ -53,6 +54,7 @@ data Forecast {
 }
 
 type Script = List<Text> where it.size > 0, "has to name a program"
+type Pids = List<Int> where it.size > 0, "has to name a process"
 type Length = Duration where it > 0s, "has to be longer than 0s"
 
 Options is cli.Cli { site as "SITE", command as "COMMAND" }
@@ -67,6 +69,7 @@ fn perform(options: Options) -> Exit {
     :ask(collector, request) => commands.ask(folder, collector, request.duration)
     :check(collector) => commands.check(folder, collector)
     :down(collector, fault) => commands.mark_down(folder, collector, fault.reason)
+    :release(collector, pids) => commands.release(folder, collector, pids)
     :status(forecast) => commands.status(folder, forecast.ahead)
     :init => commands.init(folder)
   }

@@ -381,6 +381,33 @@ test "a killed script's helper keeps checks and scripts off its own collector un
   })
 }
 
+test "a release has to name all that was left running, and doesn't take the place of a check" {
+  with_site(() => {
+    leave_helper(sleeping)
+    for file in ["limits", "status"] {
+      write_file("/proc/78/{file}", read_file("/proc/77/{file}") else panic("it was just written"))
+    }
+
+    expect_error("release a", "process")
+    for command in ["release a 77", "release a 78 79", "check a"] {
+      expect tool(command).exit_code == 3
+    }
+
+    expect tool("release a 78 77").exit_code == 0
+    expect is_down("a") and tool("ask b --for 1h").exit_code == 3
+    expect tool("check a").exit_code == 0
+  })
+}
+
+test "a script whose wrapper is alive can't be released" {
+  with_site(() => {
+    patching = start_command("site run a --for 1h -- patch")
+    wait(1m)
+    expect tool("release a 77").exit_code == 3 and tool("check a").exit_code == 3
+    expect patching.wait_for_exit(1h) == 0
+  })
+}
+
 test "if the processes can't be listed, a killed script isn't taken to have ended" {
   with_site(() => {
     leave_helper(sleeping)

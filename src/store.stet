@@ -59,13 +59,15 @@ pub type Turn {
 // without being seen to exit. One that has the script's lock but not its mark isn't listed.
 pub type Busy = taken | left_running(pids: List<Int>)
 
+fn Store.script_folder(self, collector: Str) -> Path { "{@folder}/{collector}.script" }
+
 // A turn is only ever taken under the site's lock, so one that's taken just to look keeps nobody
 // out.
 pub fn Store.take_turn(self, collector: Str) -> Turn {
   claim if succeeds { result.collector == collector }
 
   held = try_lock("{@folder}/{collector}.turn") else fail Busy.taken
-  script_folder: Path = "{@folder}/{collector}.script"
+  script_folder = @script_folder(collector)
   is_free = try_lock(script_folder) is not none
   pids = marks.find_processes(io.list_names(script_folder))
   if not is_free or not pids.is_empty() { fail Busy.left_running(pids) }
@@ -84,6 +86,17 @@ pub fn Turn.record_mark(self, mark: Int) {
 // Call this once the script has exited. A collector that it restarted has inherited its lock and
 // its mark, and would keep them forever.
 pub fn Turn.forget_script(self) { io.remove_tree(@script_folder, durable: false) }
+
+// Does what `forget_script` would have, if a wrapper hadn't been killed first. Only a person can
+// tell a daemon from unfinished work, so it fails unless all that was left running is named.
+pub fn Store.release(self, collector: Str, daemons: [Int]) {
+  _turn = @take_turn(collector) catch Busy(busy) {
+    :left_running(pids) = busy else fail busy
+    if pids.is_empty() or not pids.all(pid => daemons.has(pid)) { fail busy }
+    io.remove_tree(@script_folder(collector), durable: false)
+    return
+  }
+}
 
 // Locks are folders, since a user who may only read one can lock it, whichever team made it.
 fn try_lock(folder: Path) -> io.Lock? {

@@ -79,6 +79,7 @@ echo "One that has changed its mark still holds the lock."
 start 'ulimit -f 1000; ./helper; true'
 kill -KILL "$tracker"
 wait $wrapper || true
+expect_exit 3 release a 1
 expect_exit 3 check a
 touch finish
 eventually "$PROGRAM" site check a
@@ -97,6 +98,29 @@ for _ in $(seq 30); do expect_exit 3 check a; done
 touch finish
 eventually test -e stopped
 eventually "$PROGRAM" site check a
+
+echo "The wrapper is killed after its script has restarted a daemon and exited."
+rm -f finish
+"$PROGRAM" site run a --for 1h -- \
+  sh -c 'sleep 60 & echo $! > daemon.pid; until [ -e finish ]; do sleep 0.05; done' 2> log &
+wrapper=$!
+eventually test -s daemon.pid
+daemon=$(cat daemon.pid)
+tracker=$(pgrep -P $wrapper)
+kill -STOP $wrapper
+eventually grep -q '^State:.T' /proc/$wrapper/status
+touch finish
+eventually is_gone "$tracker"
+kill -KILL $wrapper
+wait $wrapper || true
+expect_exit 3 check a
+grep -qF "still running ($daemon)" err || die "the daemon isn't named: $(cat err)"
+expect_exit 0 release a "$daemon"
+expect_exit 3 ask b --for 1h
+expect_exit 0 check a
+expect_exit 0 run a --for 1h -- true
+is_running "$daemon" || die "the daemon was killed"
+kill "$daemon"
 
 echo "A script is marked under a real limit on file size too."
 (
