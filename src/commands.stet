@@ -23,6 +23,18 @@ pub data Refused { reasons: List<Text> }
 data Facts { map: CoverageMap, cuts: PowerCuts, ledger: Ledger, now: Moment }
 
 fn read_facts(folder: Path, locked: Store) -> Facts {
+  // Each fact is read afresh, during this call, which borrows the lock throughout.
+  claim if succeeds {
+    (any site.read_map(from) returned map { from == folder and identical(map, result.map) })
+      and (any site.read_power_cuts(from, _) returned cuts {
+        from == folder and identical(cuts, result.cuts)
+      })
+      and (any Store.load(from) returned loaded {
+        from.is_same_hold(locked) and identical(loaded, result.ledger)
+      })
+      and (any Clock.now returned now { now == result.now })
+  }
+
   map = site.read_map(folder)
   cuts = site.read_power_cuts(folder, map)
   Facts { map, cuts, ledger: locked.load(), now: Clock.now() }
@@ -113,9 +125,13 @@ fn grant(folder: Path, collector: Str, duration: Duration, script: Str) -> Turn 
     }
   }
 
-  // It's safe for all of the time that was asked for.
-  claim before Store.save(_, saved) {
-    last read_facts returned facts
+  // It's safe for all of the time that was asked for, by facts that were read under the same hold
+  // of this site's lock.
+  claim before Store.save(saving, saved) {
+    last read_facts(from, reading) returned facts
+      and from == folder
+      and reading.is_same_hold(saving)
+      and saving.is_for(folder)
       and coverage.is_safe(collector, facts.map.substations, saved.down(), facts.cuts, Window {
         from: facts.now,
         until: facts.now + duration,

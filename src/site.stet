@@ -19,8 +19,20 @@ fn is_name(text: Str) -> Bool {
     and text.bytes.all(byte => byte.is_letter() or byte.is_digit() or byte is '-' | '_' | '.')
 }
 
+fn map_path(folder: Path) -> Path { "{folder}/coverage.json" }
+fn schedule_path(folder: Path) -> Path { "{folder}/power-cuts.json" }
+
+// This file was read, and all of it is JSON that means this value.
+spec fn was_read<T: Json>(file: Path, value: T) -> Bool {
+  any io.read(path, _) returned contents {
+    path == file and json.means_strictly(json.unmarked(contents), value)
+  }
+}
+
 pub fn read_map(folder: Path) -> CoverageMap {
-  map = read_json<CoverageMap>("{folder}/coverage.json")
+  claim if succeeds { was_read(map_path(folder), result) }
+
+  map = read_json<CoverageMap>(map_path(folder))
   for name, _ in map.collectors {
     if not is_name(name) {
       fail error.other("coverage.json: {name} may only have letters, digits, '-', '_' and '.'")
@@ -35,7 +47,9 @@ pub fn read_map(folder: Path) -> CoverageMap {
 }
 
 pub fn read_power_cuts(folder: Path, map: CoverageMap) -> PowerCuts {
-  cuts = read_json<PowerCuts>("{folder}/power-cuts.json")
+  claim if succeeds { was_read(schedule_path(folder), result) }
+
+  cuts = read_json<PowerCuts>(schedule_path(folder))
   for name, _ in cuts { map.expect_collector(name, "power-cuts.json") }
   cuts
 }

@@ -9,10 +9,28 @@ import ./marks
 // can change that between a load and a save. Don't keep one while another program runs.
 pub type Store { folder: Path, lock: io.Lock }
 
+// Both came from one call of `lock`, so the site hasn't been unlocked in between.
+pub spec fn Store.is_same_hold(self, other: Store) -> Bool {
+  @lock.file == other.lock.file and @folder == other.folder
+}
+
+pub spec fn Store.is_for(self, site: Path) -> Bool { @folder == state_path(site) }
+
+fn state_path(site: Path) -> Path { "{site}/state" }
+
+// With the slash, `io.lock` fails if the folder is missing, and doesn't make a file in its place.
+fn lock_path(folder: Path) -> Path { "{folder}/" }
+
 // The lock is on the folder, which any user who may read it can take.
 pub fn lock(site: Path) -> Store {
-  folder: Path = "{site}/state"
-  held = io.lock("{folder}/") catch io.Error { reason: :missing, .. } {
+  claim if succeeds {
+    result.is_for(site) and any io.lock(path, _, is_shared) returned held {
+      path == lock_path(result.folder) and not is_shared and held.file == result.lock.file
+    }
+  }
+
+  folder = state_path(site)
+  held = io.lock(lock_path(folder)) catch io.Error { reason: :missing, .. } {
     fail error.other("{folder} is missing. For a new site, run init first")
   }
 
@@ -22,7 +40,7 @@ pub fn lock(site: Path) -> Store {
 // Starts an empty ledger. Nothing else does, since a ledger that has been lost may have had
 // outages.
 pub fn create(site: Path) {
-  io.make_folders("{site}/state")
+  io.make_folders(state_path(site))
   store = lock(site)
   if io.exists(store.ledger_path()) { fail error.other("{store.ledger_path()} already exists") }
   store.save(Ledger.new())
@@ -31,6 +49,12 @@ pub fn create(site: Path) {
 fn Store.ledger_path(self) -> Path { "{@folder}/outages.json" }
 
 pub fn Store.load(self) -> Ledger {
+  claim if succeeds {
+    any io.read(path, _) returned contents {
+      path == @ledger_path() and json.means_as_saved(json.unmarked(contents), result)
+    }
+  }
+
   contents = io.read(@ledger_path())
   json.decode_saved<Ledger>(contents) catch e { fail error.other("{@ledger_path()}: {e}") }
 }
@@ -38,6 +62,9 @@ pub fn Store.load(self) -> Ledger {
 // When this returns, the ledger will survive a power failure.
 pub fn Store.save(self, ledger: Ledger) {
   claim if succeeds { io.save(_, _, true) returned _ }
+  claim before io.save(path, contents, _) {
+    path == @ledger_path() and json.means_as_saved(contents, ledger)
+  }
 
   io.save(@ledger_path(), json.encode(ledger) + "\n")
 }
@@ -101,5 +128,5 @@ pub fn Store.release(self, collector: Str, daemons: [Int]) {
 // Locks are folders, since a user who may only read one can lock it, whichever team made it.
 fn try_lock(folder: Path) -> io.Lock? {
   io.make_folders(folder)
-  io.lock("{folder}/", wait: 0s) catch io.Error { reason: :busy, .. } { none }
+  io.lock(lock_path(folder), wait: 0s) catch io.Error { reason: :busy, .. } { none }
 }
