@@ -29,9 +29,9 @@ fn read_facts(folder: Path, locked: Store) -> Facts {
       and (any site.read_power_cuts(from, _) returned cuts {
         from == folder and identical(cuts, result.cuts)
       })
-      and (any Store.load(from) returned loaded {
-        from.is_same_hold(locked) and identical(loaded, result.ledger)
-      })
+      and (last Store.load(loading) returned loaded
+        and loading.is_same_hold(locked)
+        and identical(loaded, result.ledger))
       and (any Clock.now returned now { now == result.now })
   }
 
@@ -106,6 +106,9 @@ fn approve(
 }
 
 pub fn ask(folder: Path, collector: Str, duration: Duration) -> Exit {
+  // It saves nothing. All that it may make is the empty folders that are locks.
+  claim never uses files except [files.read, store.lock, Store.take_turn]
+
   approval = approve(folder, store.lock(folder), collector, duration, "")
   _ = take approval
   tell("{collector} could be taken offline now, but nothing is reserved")
@@ -119,8 +122,8 @@ fn grant(folder: Path, collector: Str, duration: Duration, script: Str) -> Turn 
   claim store.lock.calls.size <= 1
 
   // What's saved is what was loaded, plus this collector.
-  claim before Store.save(_, saved) {
-    last Store.load returned loaded and every name: Text {
+  claim before Store.save(saving, saved) {
+    last Store.load(loading) returned loaded and loading.is_same_hold(saving) and every name: Text {
       saved.outages.has(name) == (loaded.outages.has(name) or name == collector)
     }
   }
@@ -219,6 +222,9 @@ fn restore(folder: Path, collector: Str, checked: Int?) -> Bool {
 }
 
 pub fn status(folder: Path, ahead: Duration) -> Exit {
+  // It saves nothing. All that it may make is the empty folders that are locks.
+  claim never uses files except [files.read, store.lock, Store.take_turn]
+
   for line in status_lines(folder, ahead) { report.print(line) }
   :ok
 }

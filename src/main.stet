@@ -3,6 +3,7 @@
 // Reads the command line, and turns each command's outcome into a message and an exit code.
 import cli
 import error
+import exec
 import io
 import ./commands { Exit }
 import ./programs
@@ -14,17 +15,39 @@ claim before programs.run_script(_, turn) {
   any commands.grant(_, collector, _, _) returned _ { collector == turn.collector }
 }
 
-// No command drops an outage, unless that collector has just passed its check. The first case is
-// `init`, which has found that there's no ledger yet.
+// The site stays locked from a load to its save. The first case is `init`, which has found that
+// there's no ledger yet.
+claim before Store.save(saving, _) {
+  (last Store.has_ledger(looking) returned false and looking.is_same_hold(saving))
+    or (last Store.load(loading) returned _ and loading.is_same_hold(saving))
+}
+
+// No command drops an outage, unless that collector has just passed its check.
 claim before Store.save(_, saved) {
-  (last io.exists returned false)
+  (last Store.has_ledger returned false)
     or (last Store.load returned loaded and every name, _ in loaded.outages {
       saved.outages.has(name)
         or (last programs.run_check(_, checked, _) returned :succeeded and checked == name)
     })
 }
 
+// Nothing else can change the ledger, or give up a lock while it still has the value that holds it.
 claim never uses io.save except [Store.save]
+
+claim never uses files except [
+  files.read,
+  io.save,
+  io.lock,
+  io.open,
+  io.File.lock,
+  io.make_folders,
+  io.remove_tree,
+  exec.run,
+]
+
+claim before io.remove_tree(removed, _) {
+  last Store.script_folder returned folder and folder == removed
+}
 
 // Takes a collector offline only while every substation keeps enough coverage.
 data Options {

@@ -23,6 +23,7 @@ fn lock_path(folder: Path) -> Path { "{folder}/" }
 
 // The lock is on the folder, which any user who may read it can take.
 pub fn lock(site: Path) -> Store {
+  claim never uses files except [io.lock]
   claim if succeeds {
     result.is_for(site) and any io.lock(path, _, is_shared) returned held {
       path == lock_path(result.folder) and not is_shared and held.file == result.lock.file
@@ -42,11 +43,19 @@ pub fn lock(site: Path) -> Store {
 pub fn create(site: Path) {
   io.make_folders(state_path(site))
   store = lock(site)
-  if io.exists(store.ledger_path()) { fail error.other("{store.ledger_path()} already exists") }
+  if store.has_ledger() { fail error.other("{store.ledger_path()} already exists") }
   store.save(Ledger.new())
 }
 
 fn Store.ledger_path(self) -> Path { "{@folder}/outages.json" }
+
+fn Store.has_ledger(self) -> Bool {
+  claim if succeeds {
+    any io.exists(path) returned found { path == @ledger_path() and found == result }
+  }
+
+  io.exists(@ledger_path())
+}
 
 pub fn Store.load(self) -> Ledger {
   claim if succeeds {
@@ -92,6 +101,7 @@ fn Store.script_folder(self, collector: Str) -> Path { "{@folder}/{collector}.sc
 // out.
 pub fn Store.take_turn(self, collector: Str) -> Turn {
   claim if succeeds { result.collector == collector }
+  claim never uses files except [files.read, io.make_folders, io.lock, io.open, io.File.lock]
 
   held = try_lock("{@folder}/{collector}.turn") else fail Busy.taken
   script_folder = @script_folder(collector)
