@@ -8,11 +8,33 @@ import io
 import ./commands { Exit }
 import ./programs
 import ./report { tell }
+import ./site
 import ./store { Store }
 
-// A script only starts once its collector's outage has been granted and saved.
-claim before programs.run_script(_, turn) {
-  any commands.grant(_, collector, _, _) returned _ { collector == turn.collector }
+// A script only starts once the outage that its command line asks for has been granted and saved.
+claim before programs.run_script(script, turn) {
+  last cli.read<Options> returned options
+    and options.command is :run(collector, words, request)
+    and words == script
+    and collector == turn.collector
+    and any commands.grant(folder, granted, duration, _) returned _ {
+      folder == options.site.path() and granted == collector and duration == request.duration
+    }
+}
+
+// What's run as a collector's check is its entry in this site's map.
+claim before programs.run_check(folder, name, entry) {
+  last site.read_map(from) returned map and from == folder and map.collectors.get(name) == entry
+}
+
+claim never uses programs except [programs.expect_runnable, programs.run_script, programs.run_check]
+
+// The ledger is always that of the site on the command line, and so is the check.
+claim before store.lock(folder) { is_site(folder) }
+claim before programs.run_check(folder, _, _) { is_site(folder) }
+
+spec fn is_site(folder: Path) -> Bool {
+  last cli.read<Options> returned options and folder == options.site.path()
 }
 
 // The site stays locked from a load to its save. The first case is `init`, which has found that

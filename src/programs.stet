@@ -12,12 +12,38 @@ const grace = 10s
 // How a program ended. A failure is worded to follow its name, as in "was killed by signal 9".
 pub type Ending = succeeded | failed(how: Text)
 
+// The command has exactly these words, or else was rejected and can't start.
+spec fn is_command_for(words: [Text], command: Command) -> Bool {
+  argv = exec.argv_of(command)
+  argv.is_empty()
+    or (argv.size == words.size and every at in 0..words.size { argv[at] == words[at].bytes })
+}
+
+spec fn names_collector(start: exec.Start, name: Str) -> Bool {
+  start.settings is [variable]
+    and variable.name == "SAFE_OFFLINE_COLLECTOR"
+    and variable.value == name
+}
+
+// A run also fails if it had to kill something that the program left behind.
+spec fn has_exited_with(code: Int) -> Bool {
+  (any exec.run returned finished { finished.status == :exited(code) })
+    or (any exec.run failed problem { problem.result.status == :exited(code) })
+}
+
 // Fails if the script couldn't be started, so that a typing mistake doesn't cost an outage.
 pub fn expect_runnable(script: [Text]) {
   exec.check_exists(command_of(script)) catch e { fail error.other("can't run {script[0]}: {e}") }
 }
 
 pub fn run_script(script: [Text], turn: Turn) -> Ending {
+  claim exec.run.calls.size <= 1
+  claim before exec.run(command, start) {
+    is_command_for(script, command) and names_collector(start, turn.collector)
+  }
+
+  claim if succeeds { (result is :succeeded) == has_exited_with(0) }
+
   lock = match Exec.from_file(turn.script_lock.handle, 0) {
     :ok(descriptor) => descriptor
     :failed(cause) => return ending_of(:failed(cause))
@@ -53,6 +79,16 @@ pub fn run_script(script: [Text], turn: Turn) -> Ending {
 
 // The check runs in the site's folder. Whatever it leaves running is killed.
 pub fn run_check(folder: Path, name: Str, collector: Collector) -> Ending {
+  claim exec.run.calls.size <= 1
+  claim before exec.run(command, start, limit) {
+    is_command_for(collector.check, command)
+      and start.folder == folder
+      and names_collector(start, name)
+      and limit == Duration.from_seconds(collector.check_seconds)
+  }
+
+  claim (result is :succeeded) == has_exited_with(0)
+
   options = exec.Start {
     output: :inherit,
     error: :inherit,
