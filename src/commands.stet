@@ -164,6 +164,8 @@ pub fn run(folder: Path, collector: Str, duration: Duration, script: [Text]) -> 
 
 // Records an outage that nobody asked for. It has happened already, so it's never refused.
 pub fn mark_down(folder: Path, collector: Str, reason: Str) -> Exit {
+  claim if succeeds { has_recorded(collector) }
+
   site.read_map(folder).expect_collector(collector, "the command")
   record(folder, collector, :reported(reason))
   tell("{collector} counts as down until it passes its check")
@@ -186,11 +188,34 @@ pub fn check(folder: Path, collector: Str) -> Exit {
 
 // Runs the collector's check, and records what it found.
 fn check_health(folder: Path, turn: Turn) -> Exit {
+  // An outage only ends if it's the very one that was there before the check began.
+  claim before programs.run_check { Store.load returned _ }
+  claim before Store.save(_, saved) {
+    saved.outages.has(turn.collector)
+      or every Store.load returned first {
+        every Store.load returned second {
+          first.revision(turn.collector) == second.revision(turn.collector)
+        }
+      }
+  }
+
+  // The exit code says what was saved, and a failed check is always recorded.
+  claim if succeeds and result is :ok {
+    programs.run_check returned :succeeded
+      and last Store.save(_, saved) returned _
+      and not saved.outages.has(turn.collector)
+  }
+
+  claim if succeeds {
+    programs.run_check returned :succeeded
+      or (result is :check_failed and has_recorded(turn.collector))
+  }
+
   name = turn.collector
   map = site.read_map(folder)
   map.expect_collector(name, "the command")
   revision = store.lock(folder).load().revision(name)
-  match programs.run_check(folder, name, map.collectors[name]) {
+  match programs.run_check(folder, turn, map.collectors[name]) {
     :succeeded => if restore(folder, name, revision) {
       tell("{name} passed its check, and counts as available")
       return :ok
@@ -204,6 +229,14 @@ fn check_health(folder: Path, turn: Turn) -> Exit {
   }
 
   :check_failed
+}
+
+// The latest save has a new outage for this collector.
+spec fn has_recorded(collector: Str) -> Bool {
+  last Store.save(_, saved) returned _
+    and saved.outages.has(collector)
+    and last Store.load returned loaded
+    and saved.revision(collector) != loaded.revision(collector)
 }
 
 fn record(folder: Path, collector: Str, take cause: Cause) {

@@ -19,6 +19,13 @@ pub Ledger is Json { is_saved = true }
 
 pub fn Ledger.new() -> Ledger { Ledger { outages: Map(), last_revision: 0 } }
 
+// Each outage is as it was in the earlier ledger, or has a revision that no earlier one had.
+pub spec fn Ledger.follows(self, earlier: Ledger) -> Bool {
+  @last_revision >= earlier.last_revision and every name, outage in @outages {
+    earlier.outages.get(name) == outage or outage.revision > earlier.last_revision
+  }
+}
+
 pub fn Ledger.down(self) -> Set<Text> {
   claim every name: Text { result.has(name) == @outages.has(name) }
 
@@ -34,6 +41,7 @@ pub fn Ledger.record(edit self, collector: Str, take cause: Cause, now: Moment) 
   }
 
   claim @outages.has(collector) and @outages[collector].revision > old @last_revision
+  claim @follows(old self)
 
   since = @outages.get(collector)?.since else now
   @last_revision += 1
@@ -45,6 +53,7 @@ pub fn Ledger.revision(self, collector: Str) -> Int? { @outages.get(collector)?.
 // Ends an outage after a check has passed. `checked` is its revision from before the check began.
 // If a fault has been reported since, the check may have missed it, so this returns false.
 pub fn Ledger.restore(edit self, collector: Str, checked: Int?) -> Bool {
+  claim @follows(old self)
   claim result == ((old @outages).get(collector)?.revision == checked)
   claim every name: Text {
     @outages.has(name) == ((old @outages).has(name) and not (result and name == collector))

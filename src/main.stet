@@ -23,10 +23,18 @@ claim before programs.run_script(script, turn) {
 }
 
 // What's run as a collector's check is its entry in this site's map.
-claim before programs.run_check(folder, name, entry) {
-  last site.read_map(from) returned map and from == folder and map.collectors.get(name) == entry
+claim before programs.run_check(folder, turn, entry) {
+  last site.read_map(from) returned map
+    and from == folder
+    and map.collectors.get(turn.collector) == entry
 }
 
+// A run's own check waits for its script to succeed. Other runs are kept off by `Store.take_turn`.
+claim before programs.run_check {
+  programs.run_script never called or last programs.run_script returned :succeeded
+}
+
+claim never uses io.remove_tree except [programs.run_script, commands.release]
 claim never uses programs except [programs.expect_runnable, programs.run_script, programs.run_check]
 
 // The ledger is always that of the site on the command line, and so is the check.
@@ -49,8 +57,14 @@ claim before Store.save(_, saved) {
   (last Store.has_ledger returned false)
     or (last Store.load returned loaded and every name, _ in loaded.outages {
       saved.outages.has(name)
-        or (last programs.run_check(_, checked, _) returned :succeeded and checked == name)
+        or (last programs.run_check(_, turn, _) returned :succeeded and turn.collector == name)
     })
+}
+
+// No revision is used twice, so a check can tell that a fault has been reported since it began.
+claim before Store.save(_, saved) {
+  (last Store.has_ledger returned false)
+    or (last Store.load returned loaded and saved.follows(loaded))
 }
 
 // Nothing else can change the ledger, or give up a lock while it still has the value that holds it.

@@ -44,6 +44,20 @@ pub fn run_script(script: [Text], turn: Turn) -> Ending {
 
   claim if succeeds { (result is :succeeded) == has_exited_with(0) }
 
+  // The script can be found by its mark from before it starts until it has been seen to exit.
+  claim before exec.run(_, start) {
+    start.limits is [limit]
+      and limit.resource is :file_size
+      and last Turn.record_mark(marked, mark) returned _
+      and marked.collector == turn.collector
+      and mark == limit.soft
+  }
+
+  claim before Turn.forget_script {
+    (any exec.run returned finished { finished.status is :exited(_) })
+      or (any exec.run failed problem { problem.result.status is :exited(_) })
+  }
+
   lock = match Exec.from_file(turn.script_lock.handle, 0) {
     :ok(descriptor) => descriptor
     :failed(cause) => return ending_of(:failed(cause))
@@ -77,13 +91,14 @@ pub fn run_script(script: [Text], turn: Turn) -> Ending {
   ending_of(status)
 }
 
-// The check runs in the site's folder. Whatever it leaves running is killed.
-pub fn run_check(folder: Path, name: Str, collector: Collector) -> Ending {
+// The check runs in the site's folder. Whatever it leaves running is killed. It borrows the turn,
+// so that no script can start meanwhile.
+pub fn run_check(folder: Path, turn: Turn, collector: Collector) -> Ending {
   claim exec.run.calls.size <= 1
   claim before exec.run(command, start, limit) {
     is_command_for(collector.check, command)
       and start.folder == folder
-      and names_collector(start, name)
+      and names_collector(start, turn.collector)
       and limit == Duration.from_seconds(collector.check_seconds)
   }
 
@@ -93,7 +108,7 @@ pub fn run_check(folder: Path, name: Str, collector: Collector) -> Ending {
     output: :inherit,
     error: :inherit,
     folder,
-    settings: [collector_variable(name)],
+    settings: [collector_variable(turn.collector)],
     group: :tree(0s),
   }
 

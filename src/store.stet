@@ -95,6 +95,7 @@ pub type Turn {
 // without being seen to exit. One that has the script's lock but not its mark isn't listed.
 pub type Busy = taken | left_running(pids: List<Int>)
 
+fn Store.turn_folder(self, collector: Str) -> Path { "{@folder}/{collector}.turn" }
 fn Store.script_folder(self, collector: Str) -> Path { "{@folder}/{collector}.script" }
 
 // A turn is only ever taken under the site's lock, so one that's taken just to look keeps nobody
@@ -103,7 +104,26 @@ pub fn Store.take_turn(self, collector: Str) -> Turn {
   claim if succeeds { result.collector == collector }
   claim never uses files except [files.read, io.make_folders, io.lock, io.open, io.File.lock]
 
-  held = try_lock("{@folder}/{collector}.turn") else fail Busy.taken
+  // The turn keeps out other commands.
+  claim if succeeds {
+    any io.lock(path, _, is_shared) returned held {
+      path == lock_path(@turn_folder(collector)) and not is_shared and held.file == result.lock.file
+    }
+  }
+
+  // No process was found with an earlier script's lock, or with one of its marks.
+  claim if succeeds {
+    result.script_folder == @script_folder(collector)
+      and (any io.lock(path, _, is_shared) returned _ {
+        path == lock_path(result.script_folder) and not is_shared
+      })
+      and any io.list_names(listed) returned names {
+        listed == result.script_folder
+          and any marks.find_processes(sought) returned pids { sought == names and pids.is_empty() }
+      }
+  }
+
+  held = try_lock(@turn_folder(collector)) else fail Busy.taken
   script_folder = @script_folder(collector)
   is_free = try_lock(script_folder) is not none
   pids = marks.find_processes(io.list_names(script_folder))
