@@ -35,6 +35,10 @@ fn read_facts(folder: Path, locked: Store) -> Facts {
       and (any Clock.now returned now { now == result.now })
   }
 
+  claim if succeeds {
+    every name, _ in result.cuts { result.map.collectors.has(name) }
+  }
+
   map = site.read_map(folder)
   cuts = site.read_power_cuts(folder, map)
   Facts { map, cuts, ledger: locked.load(), now: Clock.now() }
@@ -44,6 +48,10 @@ fn read_facts(folder: Path, locked: Store) -> Facts {
 fn expect_coverage(facts: Facts, proposed: Ledger, collector: Str, window: Window) {
   claim if succeeds {
     coverage.is_safe(collector, facts.map.substations, proposed.down(), facts.cuts, window)
+  }
+
+  claim if succeeds {
+    every name, _ in proposed.outages { facts.map.collectors.has(name) }
   }
 
   claim if fails Refused(_) {
@@ -89,10 +97,16 @@ fn approve(
 ) -> (Turn, Ledger) {
   // Nothing stricter than the request is judged, so a refusal is about this request.
   claim before expect_coverage(known, judged, asked, during) {
-    asked == collector
+    (last read_facts(from, _) returned read and from == folder and identical(read, known))
+      and asked == collector
       and during.from == known.now
       and during.until == known.now + duration
       and every name, _ in judged.outages { name == collector or known.ledger.outages.has(name) }
+  }
+
+  // There's no other reason to refuse it.
+  claim if fails Refused(_) {
+    expect_coverage failed Refused(_) or Store.take_turn failed Busy(_)
   }
 
   facts = read_facts(folder, locked)
@@ -126,6 +140,13 @@ fn grant(folder: Path, collector: Str, duration: Duration, script: Str) -> Turn 
     last Store.load(loading) returned loaded and loading.is_same_hold(saving) and every name: Text {
       saved.outages.has(name) == (loaded.outages.has(name) or name == collector)
     }
+  }
+
+  // Every name that the decision rests on is a collector in the map.
+  claim before Store.save(_, saved) {
+    last read_facts returned facts
+      and (every name, _ in saved.outages { facts.map.collectors.has(name) })
+      and (every name, _ in facts.cuts { facts.map.collectors.has(name) })
   }
 
   // It's safe for all of the time that was asked for, by facts that were read under the same hold

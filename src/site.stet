@@ -31,6 +31,11 @@ spec fn was_read<T: Json>(file: Path, value: T) -> Bool {
 
 pub fn read_map(folder: Path) -> CoverageMap {
   claim if succeeds { was_read(map_path(folder), result) }
+  claim if succeeds {
+    every _, substation in result.substations {
+      every name in substation.collectors { result.collectors.has(name) }
+    }
+  }
 
   map = read_json<CoverageMap>(map_path(folder))
   for name, _ in map.collectors {
@@ -48,6 +53,9 @@ pub fn read_map(folder: Path) -> CoverageMap {
 
 pub fn read_power_cuts(folder: Path, map: CoverageMap) -> PowerCuts {
   claim if succeeds { was_read(schedule_path(folder), result) }
+  claim if succeeds {
+    every name, _ in result { map.collectors.has(name) }
+  }
 
   cuts = read_json<PowerCuts>(schedule_path(folder))
   for name, _ in cuts { map.expect_collector(name, "power-cuts.json") }
