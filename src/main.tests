@@ -1,6 +1,7 @@
 // These tests run the real main on a simulated machine.
 import exec { Script }
 import io
+import json
 import sim
 import tasks
 import unix
@@ -8,6 +9,7 @@ import server/scenarios {
   CommandResult, check_all_or_nothing, check_concurrent, move_clock, power_loss, read_file,
   remove_file, run_command, start_command, wait, write_file,
 }
+import ./coverage
 
 with scenarios
 
@@ -538,5 +540,107 @@ test "whatever fails, a collector that never passes its check is never restored"
     _ = simulate(() => tool("run a --for 1h -- patch"))
     power_loss()
     if Exec.calls.has(["patch"]) { expect is_down("a") }
+  })
+}
+
+type Name = a | b | c | d
+type Hours = Int where 1 <= it <= 3
+type Outcome = works | dies | breaks_collector
+
+type Step =
+  | run(Name, Hours, Outcome)
+  | ask(Name, Hours)
+  | check(Name, is_healthy: Bool)
+  | down(Name)
+  | cut(Name, in_hour: Hours)
+  | hour_passes
+  | reboot
+
+type Steps = List<Step> where it.size <= 12
+
+// Commands run on the hour, and a cut is the second half of an hour, which `cuts` numbers.
+data Model { down: List<Name> = [], cuts: List<(Name, Int)> = [], hour: Int = 0 }
+
+fn Model.allows(self, asked: Name, hours: Int) -> Bool {
+  for hour in @hour..@hour + hours {
+    working = Name.all.filter(name => {
+      name != asked and not @down.has(name) and not @cuts.has((name, hour))
+    })
+
+    if asked is :a | :b and not working.any(name => name is :a | :b) { return false }
+    if asked != :a and working.count(name => name != :a) < 2 { return false }
+  }
+
+  true
+}
+
+fn Model.set_down(edit self, name: Name, is_down: Bool) {
+  @down.retain(other => other != name)
+  if is_down { @down.push(name) }
+}
+
+fn Model.write_schedule(self, start: Moment) {
+  var cuts: coverage.PowerCuts = Map()
+  for (name, hour) in @cuts {
+    until = start + 1h * (hour + 1)
+    cuts.get_or_insert(name.name, []).push(coverage.Window { from: until - 30m, until })
+  }
+
+  write_file("site/power-cuts.json", json.encode(cuts))
+}
+
+test "any series of commands agrees with a plain model" (steps: Steps) {
+  with_site(() => {
+    Exec.register("quick", Script {})
+    start = Clock.now()
+    var model = Model {}
+    for step in steps {
+      match step {
+        :run(name, hours, outcome) => {
+          Exec.register("probe", Script { code: if outcome is :breaks_collector { 1 } else { 0 } })
+          script = if outcome is :dies { "fail" } else { "quick" }
+          earlier_calls = Exec.calls.size
+          code = tool("run {name} --for {hours}h -- {script}").exit_code
+          if model.allows(name, hours) {
+            expect code == match outcome {
+              :works => 0
+              :dies => 1
+              :breaks_collector => 4
+            }
+
+            model.set_down(name, outcome != :works)
+          } else {
+            expect code == 3 and Exec.calls.size == earlier_calls
+          }
+        }
+        :ask(name, hours) => {
+          expect tool("ask {name} --for {hours}h").exit_code
+            == if model.allows(name, hours) { 0 } else { 3 }
+        }
+        :check(name, is_healthy) => {
+          Exec.register("probe", Script { code: if is_healthy { 0 } else { 1 } })
+          expect tool("check {name}").exit_code == if is_healthy { 0 } else { 4 }
+          model.set_down(name, not is_healthy)
+        }
+        :down(name) => {
+          expect tool("down {name} --reason fire").exit_code == 0
+          model.set_down(name, true)
+        }
+        :cut(name, in_hour) => {
+          model.cuts.push((name, model.hour + in_hour - 1))
+          model.write_schedule(start)
+        }
+        :hour_passes => {
+          move_clock(1h)
+          model.hour += 1
+        }
+        :reboot => power_loss()
+      }
+
+      status = tool("status").stdout
+      for name in Name.all {
+        expect status.contains("{name} is down since") == model.down.has(name)
+      }
+    }
   })
 }
