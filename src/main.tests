@@ -414,8 +414,17 @@ test "if the processes can't be listed, a killed script isn't taken to have ende
   with_site(() => {
     leave_helper(sleeping)
     io.remove_tree("/proc")
+    if each(false, true) { io.make_folders("/proc") }  // It's there, but isn't mounted.
     expect_error("check a", "/proc")
     expect Exec.calls == [["patch"]]
+  })
+}
+
+test "whatever fails, no check is run beside a killed script's helper" {
+  with_site(() => {
+    leave_helper(sleeping)
+    _ = simulate(except: [:power_loss], () => tool("check a"))  // That would end the helper too.
+    expect Exec.calls == [["patch"]] and is_down("a")
   })
 }
 

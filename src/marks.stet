@@ -41,6 +41,8 @@ pub fn find_processes(marks: [Text]) -> List<Int> {
       }
     }
 
+    // This very process should have been listed.
+    if seen.is_empty() { fail error.other("/proc lists no processes") }
     if not may_have_missed { return found.sorted() }
   }
 
