@@ -33,10 +33,13 @@ spec fn has_exited_with(code: Int) -> Bool {
 
 // Fails if the script couldn't be started, so that a typing mistake doesn't cost an outage.
 pub fn expect_runnable(script: [Text]) {
+  claim never uses programs except [exec.check_exists]
+
   exec.check_exists(command_of(script)) catch e { fail error.other("can't run {script[0]}: {e}") }
 }
 
 pub fn run_script(script: [Text], turn: Turn) -> Ending {
+  claim never uses programs except [exec.run, Exec.from_file]
   claim exec.run.calls.size <= 1
   claim before exec.run(command, start) {
     is_command_for(script, command) and names_collector(start, turn.collector)
@@ -94,6 +97,7 @@ pub fn run_script(script: [Text], turn: Turn) -> Ending {
 // The check runs in the site's folder. Whatever it leaves running is killed. It borrows the turn,
 // so that no script can start meanwhile.
 pub fn run_check(folder: Path, turn: Turn, collector: Collector) -> Ending {
+  claim never uses programs except [exec.run]
   claim exec.run.calls.size <= 1
   claim before exec.run(command, start, limit) {
     is_command_for(collector.check, command)
