@@ -88,16 +88,15 @@ eventually "$PROGRAM" site check a
 echo "Helpers that each start the next and exit can't slip past the search."
 cat > relay <<'END'
 #!/bin/sh
-if [ -e finish ] || [ "$1" = 0 ]; then touch stopped; else ./relay $(($1 - 1)) & fi
+if [ "$1" = 0 ]; then touch stopped; else ./relay $(($1 - 1)) & fi
 END
 chmod +x relay
-start 'exec 3<&-; ./relay 50000; echo $$ > helper.pid; exec sleep 60'
+start 'exec 3<&-; (./helper; rm stopped; ./relay 500); true'
 kill -KILL "$tracker"
 wait $wrapper || true
-for _ in $(seq 30); do expect_exit 3 check a; done
 touch finish
-eventually test -e stopped
-eventually "$PROGRAM" site check a
+until "$PROGRAM" site check a 2> err; do grep -q 'still running' err || die "$(cat err)"; done
+[ -e stopped ] || die "a check passed while the helpers were running"
 
 echo "The wrapper is killed after its script has restarted a daemon and exited."
 rm -f finish
