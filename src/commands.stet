@@ -120,6 +120,8 @@ fn approve(
 }
 
 pub fn ask(folder: Path, collector: Str, duration: Duration) -> Exit {
+  claim if fails Refused(_) { approve failed Refused(_) }
+
   // It saves nothing. All that it may make is the empty folders that are locks.
   claim never uses files except [files.read, store.lock, Store.take_turn]
 
@@ -169,6 +171,8 @@ fn grant(folder: Path, collector: Str, duration: Duration, script: Str) -> Turn 
 }
 
 pub fn run(folder: Path, collector: Str, duration: Duration, script: [Text]) -> Exit {
+  claim if fails Refused(_) { approve failed Refused(_) }
+
   programs.expect_runnable(script)
 
   // Only the script's name is recorded, since its arguments may be secret.

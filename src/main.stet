@@ -34,6 +34,13 @@ claim before programs.run_check {
   programs.run_script never called or last programs.run_script returned :succeeded
 }
 
+claim before programs.run_check(_, turn, _) { was_taken(turn) }
+claim before programs.run_script(_, turn) { was_taken(turn) }
+
+spec fn was_taken(turn: store.Turn) -> Bool {
+  any Store.take_turn(_, collector) returned _ { collector == turn.collector }
+}
+
 claim never uses io.remove_tree except [programs.run_script, commands.release]
 claim never uses programs except [programs.expect_runnable, programs.run_script, programs.run_check]
 
