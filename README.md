@@ -72,27 +72,53 @@ sure that they're only daemons, name them all in `release`, and run `check`. The
 
 ## What's proved and what's tested
 
-Proved, for every map, schedule and record of outages once they've been read:
+Proved about a grant, for every map, schedule and record of outages:
 
 - An outage is only granted if each substation that the collector covers keeps its required number
   at every moment asked for, given the recorded outages and the cuts. No other substation loses
   anything.
+- The map, the cuts and the outages are what the JSON in their files means, and the time is the
+  clock's. All four are read under the same hold of the site's lock as the grant is saved under.
+- Nothing is granted if one of those files can't be read, or names an unknown collector.
 - A grant saves all the earlier outages along with its own, and is judged with all of them down.
-- A script only starts after the save of its collector's outage has succeeded.
-- No command drops an outage from the record unless it has just run that collector's check, and that
-  was reported as passed.
-- A request is only refused for lack of coverage if a substation really would be short. The
-  wording of the refusal is only tested.
+- A script only starts after its outage has been saved, for the site, the collector and the length
+  of time on its command line. What starts is that command line's script.
+- A request is only refused if a substation really would be short, or its collector was found to be
+  busy. The wording of the refusal is only tested.
 
-Only tested:
+Proved about a check:
 
-- That the locks keep processes apart. So "two requests that are safe only separately are never both
-  granted" is proved for one request after another, and tested for simultaneous ones, by pausing a
-  request at each of its file operations and by racing twenty real processes.
+- No command drops an outage unless it has just run the check that this site's map gives for that
+  collector, with those arguments and that time limit, and the check exited with 0.
+- A check doesn't clear a fault that was recorded after it began.
+- A check that ends in any other way is recorded as an outage, as is a `down`, unless the command
+  stops with an error.
+- `run` only runs the check after its script has exited with 0.
+- No check or script starts unless the collector's locks were free, and the search for an earlier
+  script's marks found nothing. A script's mark is recorded before it starts, and is only dropped
+  after its exit, or by `release`. The search itself is only tested.
+
+Proved about the record of outages:
+
+- Every command holds the site's lock, exclusively, from its load to its save. What it writes is JSON
+  that means the record that it worked out.
+- `init` only writes a record if it found none under that lock.
+- `ask` and `status` save nothing and run nothing. They may create the empty folders that are locks.
+
+The proofs are each about one process, and stop at the calls that lock, read, save and run. So these
+are only tested:
+
+- That the locks keep processes apart. "Two requests that are safe only separately are never both
+  granted" is proved for one request after another. For simultaneous ones it's tested, also where
+  they clash only during a later cut, by pausing a request at each of its file operations and by
+  racing twenty real processes.
 - That outages survive kills, power failures and disk errors, on a simulated machine.
-- That no check runs beside a script, that a check doesn't clear a fault reported after it began,
-  and the starting and stopping of real scripts and checks.
-- Reading the files, and rejecting bad ones.
+- That a script's processes are stopped, or else hold off checks, when the wrapper, the tracker or
+  both are killed. This has the limits given under "Writing a script".
+- `release`, which takes a person's word that a process is a daemon.
+- The names of the files, the reading of the command line, and what `status` prints.
+- That a valid request gets through without an error. Generated series of commands are compared
+  with a plain model.
 - Speed: a decision takes about 0.1 s with 1,000 collectors, 5,000 substations and 270,000 cuts.
 
-Sharing a site between several users hasn't been tested.
+Sharing a site between several users hasn't been tested, and nor has a script that uses sudo.
