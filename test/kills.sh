@@ -1,5 +1,6 @@
 #!/bin/sh
-# Kills the wrapper and its tracker, which is the process between it and the script, with SIGKILL.
+# Kills the wrapper, its tracker (the process between it and the script) or a part of the script,
+# with SIGKILL.
 set -eu
 
 die() { echo "$*"; exit 1; }
@@ -73,6 +74,11 @@ expect_checks_to_wait
 echo "One that has also left its session and its variables outlives the tracker alone."
 start 'exec 3<&-; setsid env -i PATH="$PATH" ./helper; true'
 kill -KILL "$tracker"
+expect_checks_to_wait
+
+echo "One whose parent is killed outlives a script that then exits with an error."
+start 'sh -c "./helper; true"; exit $?'
+kill -KILL $(ps -o ppid= -p "$helper")
 expect_checks_to_wait
 
 echo "One that has changed its mark still holds the lock."
