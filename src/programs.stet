@@ -1,6 +1,7 @@
 // Runs the operator's programs.
 import error
 import exec
+import io
 import sockets
 import ./marks
 import ./site { Collector }
@@ -47,7 +48,8 @@ pub fn run_script(script: [Text], turn: Turn) -> Ending {
 
   claim if succeeds { (result is :succeeded) == has_exited_with(0) }
 
-  // The script can be found by its mark from before it starts until it has been seen to exit.
+  // The script can be found by its mark from before it starts until it has been seen to succeed.
+  // After any other ending, nothing says that it had waited for its own work.
   claim before exec.run(_, start) {
     start.limits is [limit]
       and limit.resource is :file_size
@@ -56,10 +58,7 @@ pub fn run_script(script: [Text], turn: Turn) -> Ending {
       and mark == limit.soft
   }
 
-  claim before Turn.forget_script {
-    (any exec.run returned finished { finished.status is :exited(_) })
-      or (any exec.run failed problem { problem.result.status is :exited(_) })
-  }
+  claim before io.remove_tree { has_exited_with(0) }
 
   lock = match Exec.from_file(turn.script_lock.handle, 0) {
     :ok(descriptor) => descriptor
