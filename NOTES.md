@@ -13,10 +13,11 @@
 - **May a script run on a collector that is already down?** Only under the same rule as any other
   request, since a collector that counts as down may in fact be the last one working. If its
   substation is short, repair it by hand and run `check`.
-- **Who decides that a process is a daemon, if its script wasn't seen to exit?** A person does, with
-  `release`, and rule 5 then rests on their word. The program can't tell a restarted collector from
-  a helper that's about to stop one. Without `release`, the only way out would be to stop a
-  collector that is working.
+- **Who decides that a process is a daemon, if its script wasn't seen to succeed?** A person does,
+  with `release`, and rule 5 then rests on their word. The program can't tell a restarted collector
+  from a helper that's about to stop one. Without `release`, the only way out would be to stop a
+  collector that is working. So a script that restarts its collector itself and then exits with an
+  error needs a `release` too.
 
 ## Rules that must always hold
 
@@ -27,7 +28,7 @@
    reboot never brings it back.
 4. A script never starts before its outage is safely on disk.
 5. A check only counts if it began after the script had ended and after the latest report of a
-   fault.
+   fault. Unless the script succeeded, all that it started has to have ended too, or been released.
 6. If the map, the schedule or the record of outages is missing or can't be understood, nothing is
    granted.
 7. A refusal for lack of coverage names a substation that really would be short.

@@ -24,7 +24,7 @@ safe-offline example check jhb-1                           # jhb-1 is available 
 | `ask COLLECTOR --for 45m` | Gives the same answer, but reserves nothing |
 | `check COLLECTOR` | Runs the check. A pass makes the collector available, and a failure records it as down |
 | `down COLLECTOR --reason TEXT` | Records a fault, so that requests take it into account |
-| `release COLLECTOR PID…` | After a kill, says that these processes are daemons, and not a script's unfinished work. See below |
+| `release COLLECTOR PID…` | After a failure or a kill, says that these processes are daemons, and not a script's unfinished work. See below |
 | `status [--ahead 24h]` | Lists the outages, and warns of substations that are short, or will be if nothing comes back |
 | `init` | Starts the record of outages for a new site |
 
@@ -58,17 +58,18 @@ can't ask for a password.
 
 A script has to wait for its own work, including a reboot that it sets off. Whatever it leaves
 running when it exits is left alone, so it may restart the collector. If the wrapper is interrupted
-or killed, the script and all that it started get SIGTERM, and SIGKILL ten seconds later.
+or killed, the script and all that it started get SIGTERM, and SIGKILL ten seconds later. That's
+done by a *tracker*, the process `stet-exec` between the wrapper and the script.
 
-That's done by a *tracker*, the process `stet-exec` between the wrapper and the script. If the
-tracker is killed, what the script started runs on, and `check` and `run` are refused until it has
-ended. Those processes are known by two things that they inherit: a lock on descriptor 3, and a
-*mark*, which is a limit on file size (`ulimit -f`) too large to matter. One that has lost both, as
-it may under sudo, is missed. So is work that's handed to another program, such as systemd or sshd.
+If the script exits with an error, or the tracker is killed, what the script started runs on, and
+`check` and `run` are refused until it has ended. Those processes are known by two things that they
+inherit: a lock on descriptor 3, and a *mark*, which is a limit on file size (`ulimit -f`) too large
+to matter. One that has lost both, as it may under sudo, is missed. So is work that's handed to
+another program, such as systemd or sshd.
 
-If the wrapper is killed just as its script exits, nothing has seen that exit, so a collector that
-the script restarted looks like unfinished work too. The refusal lists the processes. Once you're
-sure that they're only daemons, name them all in `release`, and run `check`. They keep running.
+A collector that the script restarted then looks like unfinished work too, as it does if the wrapper
+is killed just as its script exits. The refusal lists the processes. Once you're sure that they're
+only daemons, name them all in `release`, and run `check`. They keep running.
 
 ## What's proved and what's tested
 
@@ -96,7 +97,7 @@ Proved about a check:
 - `run` only runs the check after its script has exited with 0.
 - No check or script starts unless the collector's locks were free, and the search for an earlier
   script's marks found nothing. A script's mark is recorded before it starts, and is only dropped
-  after its exit, or by `release`. The search itself is only tested.
+  after its exit with 0, or by `release`. The search itself is only tested.
 
 Proved about the record of outages:
 
@@ -113,8 +114,8 @@ are only tested:
   they clash only during a later cut, by pausing a request at each of its file operations and by
   racing twenty real processes.
 - That outages survive kills, power failures and disk errors, on a simulated machine.
-- That a script's processes are stopped, or else hold off checks, when the wrapper, the tracker or
-  both are killed. This has the limits given under "Writing a script".
+- That a script's processes are stopped, or else hold off checks, when it fails or when the wrapper,
+  the tracker or both are killed. This has the limits given under "Writing a script".
 - `release`, which takes a person's word that a process is a daemon.
 - The names of the files, the reading of the command line, and what `status` prints.
 - That a valid request gets through without an error. Generated series of commands are compared

@@ -2,7 +2,7 @@ stet 55 sha384:26ddffcae810c9e652173bd82c143449b901fbec22662ef3d37be99e9c436ea6b
 
 // All that this program may access. If its code needs more, stet check says what to add.
 limits src/main.stet
-  // /proc shows whether a script that was killed has left processes running.
+  // /proc shows whether a script that failed or was killed has left processes running.
   may read $1, /proc
   may edit $1/state
   // The teams choose their own scripts, and the coverage map names the health checks.

@@ -103,7 +103,7 @@ type Command =
   | ask(collector: Text, Request)  // say whether a collector could be taken offline now
   | check(collector: Text)  // run a collector's health check, and record what it finds
   | down(collector: Text, Fault)  // record that a collector has failed
-  | release(collector: Text, pids: Pids)  // say that a killed wrapper left only these daemons
+  | release(collector: Text, pids: Pids)  // say that a script left only these daemons
   | status(Forecast)  // list the outages, and the substations that are or will be short
   | init  // start an empty record of outages, for a new site
 

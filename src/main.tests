@@ -353,12 +353,17 @@ test "a wrapper that's interrupted or killed leaves its collector down until a c
   })
 }
 
-// Kills a's wrapper, and has /proc show a process 77 with its script's mark and this status.
+// Kills a's wrapper, whose script leaves a helper with this status.
 fn leave_helper(status: Str) {
   patching = start_command("site run a --for 1h -- patch")
   wait(1m)
   patching.signal(:kill)
   wait(1m)
+  show_helper(status)
+}
+
+// Has /proc show a process 77 with the first script's mark and this status.
+fn show_helper(status: Str) {
   mark = Exec.start_settings[0].limits[0].soft
   write_file("/proc/77/limits", "Max cpu time  9  9  seconds\nMax file size  {mark}  unlimited\n")
   write_file("/proc/77/status", status)
@@ -398,6 +403,15 @@ test "a release has to name all that was left running, and doesn't take the plac
     expect tool("release a 78 77").exit_code == 0
     expect is_down("a") and tool("ask b --for 1h").exit_code == 3
     expect tool("check a").exit_code == 0
+  })
+}
+
+test "what a failed script left running holds off a check until it's released" {
+  with_site(() => {
+    expect tool("run a --for 1h -- fail").exit_code == 1
+    show_helper(sleeping)
+    expect tool("check a").exit_code == 3
+    expect tool("release a 77").exit_code == 0 and tool("check a").exit_code == 0
   })
 }
 

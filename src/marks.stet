@@ -1,4 +1,4 @@
-// Finds a script's processes after everything that was watching them has been killed.
+// Finds a script's processes once nothing is watching them, because it failed or there was a kill.
 //
 // Each script is *marked* with a limit on file size of its own, a random one that's too large to
 // matter. Unlike a descriptor, a session or a variable, that isn't lost by the usual ways of

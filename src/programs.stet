@@ -89,7 +89,7 @@ pub fn run_script(script: [Text], turn: Turn) -> Ending {
     (exec.run(command_of(script), options, stop: stop) catch e { e.result }).status
   })
 
-  if status is :exited(_) { turn.forget_script() }
+  if status is :exited(0) { turn.forget_script() }
   ending_of(status)
 }
 

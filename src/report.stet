@@ -48,7 +48,7 @@ pub fn describe_busy(collector: Str, busy: Busy) -> Text {
   match busy {
     :taken => "a script or a check is still running for {collector}"
     :left_running(pids) => {
-      state = "{collector}'s script wasn't seen to exit, and has processes still running"
+      state = "{collector}'s script wasn't seen to succeed, and has processes still running"
       if pids.is_empty() { return state }
       "{state} ({pids.map(pid => "{pid}").join(" ")}). If they're only daemons, run release"
     }

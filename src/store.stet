@@ -83,7 +83,7 @@ pub fn Store.save(self, ledger: Ledger) {
 //
 // It has two locks. This process keeps `lock` for the whole turn. It shares `script_lock` with the
 // script's processes, which may outlive it. They may also close their copies, so that lock's folder
-// names the mark of each script that wasn't seen to exit.
+// names the mark of each script that wasn't seen to succeed.
 pub type Turn {
   pub readonly collector: Text,
   lock: io.Lock,
@@ -92,7 +92,7 @@ pub type Turn {
 }
 
 // Why a collector's turn can't be taken: another command has it, or a script has left processes
-// without being seen to exit. One that has the script's lock but not its mark isn't listed.
+// without being seen to succeed. One that has the script's lock but not its mark isn't listed.
 pub type Busy = taken | left_running(pids: List<Int>)
 
 fn Store.turn_folder(self, collector: Str) -> Path { "{@folder}/{collector}.turn" }
@@ -140,12 +140,12 @@ pub fn Turn.record_mark(self, mark: Int) {
   io.make_folders("{@script_folder}/{mark}", durable: false)
 }
 
-// Call this once the script has exited. A collector that it restarted has inherited its lock and
+// Call this once the script has succeeded. A collector that it restarted has inherited its lock and
 // its mark, and would keep them forever.
 pub fn Turn.forget_script(self) { io.remove_tree(@script_folder, durable: false) }
 
-// Does what `forget_script` would have, if a wrapper hadn't been killed first. Only a person can
-// tell a daemon from unfinished work, so it fails unless all that was left running is named.
+// Does what `forget_script` would have, had the script been seen to succeed. Only a person can tell
+// a daemon from unfinished work, so it fails unless all that was left running is named.
 pub fn Store.release(self, collector: Str, daemons: [Int]) {
   _turn = @take_turn(collector) catch Busy(busy) {
     :left_running(pids) = busy else fail busy
