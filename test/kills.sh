@@ -91,6 +91,15 @@ touch finish
 eventually "$PROGRAM" site check a
 [ -e stopped ] || die "a check passed while the helper was running"
 
+echo "Releasing a daemon doesn't release such a helper along with it."
+start 'sleep 60 & echo $! > daemon.pid; (ulimit -f 1000; exec ./helper); true'
+daemon=$(cat daemon.pid)
+kill -KILL "$tracker"
+wait $wrapper || true
+expect_exit 3 release a "$daemon"
+kill "$daemon"
+expect_checks_to_wait
+
 echo "Helpers that each start the next and exit can't slip past the search."
 cat > relay <<'END'
 #!/bin/sh
