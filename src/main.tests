@@ -1,5 +1,6 @@
 // These tests run the real main on a simulated machine.
 import exec { Script }
+import file_details
 import io
 import json
 import sim
@@ -412,6 +413,43 @@ test "what a failed script left running holds off a check until it's released" {
     show_helper(sleeping)
     expect tool("check a").exit_code == 3
     expect tool("release a 77").exit_code == 0 and tool("check a").exit_code == 0
+  })
+}
+
+// A process that's running after a's script has failed, and whether `release` is told of it.
+data Survivor { has_mark: Bool, has_lock: Bool, is_named: Bool }
+type Survivors = List<Survivor> where it.size <= 4
+
+// Has /proc show it. If it doesn't have a's mark or lock, it has another one.
+fn Survivor.show(self, pid: Int) {
+  mark = Exec.start_settings[0].limits[0].soft - if @has_mark { 0 } else { 1 }
+  inode = inode_of(if @has_lock { "site/state/a.script" } else { "site/state/a.turn" })
+  write_file("/proc/{pid}/limits", "Max file size  {mark}  unlimited\n")
+  write_file("/proc/{pid}/status", sleeping)
+  write_file("/proc/{pid}/fdinfo/0", "pos:\t0\n")
+  write_file("/proc/{pid}/fdinfo/7", "lock:\t1: FLOCK  ADVISORY  READ 9 fe:00:{inode} 0 EOF\n")
+}
+
+fn inode_of(path: Path) -> Int { file_details.metadata_of(io.open(path)).inode }
+
+test "a release succeeds just if it names all that has the mark or the lock" (all: Survivors) {
+  with_site(() => {
+    expect tool("run a --for 1h -- fail").exit_code == 1
+    var command = "release a 1"
+    for index, survivor in all {
+      survivor.show(100 + index)
+      if survivor.is_named { command.add(" {100 + index}") }
+    }
+
+    _lock = if all.any(survivor => survivor.has_lock) {
+      some(io.lock("site/state/a.script/", shared: true))
+    } else {
+      none
+    }
+
+    is_complete = all.all(one => one.is_named or not (one.has_mark or one.has_lock))
+    expected = if is_complete { 0 } else { 3 }
+    expect tool(command).exit_code == expected and tool("check a").exit_code == expected
   })
 }
 
