@@ -41,8 +41,8 @@
   that is still to come. Someone has to run `check`.
 - A script that is missing or isn't executable is rejected before any outage is recorded.
 - A collector has one script or check at a time. A second is refused, and doesn't wait.
-- `release` is refused while a wrapper or a check is running, and if it leaves out a marked process.
-  A process that has the lock but not the mark can't be released, and has to end.
+- `release` is refused while a wrapper or a check is running, and if it leaves out a process that
+  has the script's mark or its lock.
 - If there's a real limit on file size, a script's mark lowers it by up to 0.1%.
 - A script's mark is only looked for in this /proc. With `hidepid`, or from another container, only
   the lock shows that another user's script has left something running.

@@ -69,7 +69,8 @@ another program, such as systemd or sshd.
 
 A collector that the script restarted then looks like unfinished work too, as it does if the wrapper
 is killed just as its script exits. The refusal lists the processes. Once you're sure that they're
-only daemons, name them all in `release`, and run `check`. They keep running.
+only daemons, name them all in `release`, and run `check`. They keep running. Run `release` as root
+if they belong to several users, since nobody else can see which of another user's have the lock.
 
 ## What's proved and what's tested
 

@@ -35,6 +35,7 @@ fn with_site(scene: fn()) {
     ("site/coverage.json", coverage_map),
     ("site/power-cuts.json", "\{}"),
     ("/proc/1/limits", "Max file size  unlimited  unlimited  bytes\n"),
+    ("/proc/1/fdinfo/0", "pos:\t0\n"),
   ]
 
   scenarios.run(main, autostart: false, files: files, () => {

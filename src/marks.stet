@@ -22,10 +22,11 @@ pub fn new() -> exec.ResourceLimit {
 // The site is locked during a search, so it can't go on forever.
 const max_rounds = 1000
 
-// Returns the running processes that have one of these marks.
-pub fn find_processes(marks: [Text]) -> List<Int> {
+// Returns the running processes that have one of these marks, or a lock on the folder whose inode
+// is `locked`. Only root can see that another user's process has a lock.
+pub fn find_processes(marks: [Text], locked: Int?) -> List<Int> {
   var found = List<Int>(), seen = Set<Int>()
-  if marks.is_empty() { return found }
+  if marks.is_empty() and locked is none { return found }
 
   for _ in 0..max_rounds {
     var may_have_missed = false
@@ -33,8 +34,8 @@ pub fn find_processes(marks: [Text]) -> List<Int> {
       pid = name.to_int() else continue
       if seen.has(pid) { continue }
       seen.add(pid)
-      match examine(pid, marks) {
-        :marked => found.push(pid)
+      match examine(pid, marks, locked) {
+        :left_running => found.push(pid)
         :unrelated => {}
         // It may have started another process since the list was made.
         :ended => may_have_missed = true
@@ -49,23 +50,35 @@ pub fn find_processes(marks: [Text]) -> List<Int> {
   fail error.other("processes are ending too quickly to tell whether a script is still running")
 }
 
-type Finding = marked | unrelated | ended
+type Finding = left_running | unrelated | ended
 
-fn examine(pid: Int, marks: [Text]) -> Finding {
+fn examine(pid: Int, marks: [Text], locked: Int?) -> Finding {
   {
     mark = field(io.read("/proc/{pid}/limits"), "Max file size") else return :ended
-    if not marks.has(mark) { return :unrelated }
+    is_related = marks.has(mark) or (locked is some(inode) and has_lock(pid, inode))
+    if not is_related { return :unrelated }
 
     // A zombie keeps its limits. So does a process whose first thread has left others running.
     status = io.read("/proc/{pid}/status")
     is_zombie = field(status, "State:") == "Z" and field(status, "Threads:") == "1"
-    if is_zombie { :ended } else { :marked }
+    if is_zombie { :ended } else { :left_running }
   } catch e {
-    // With hidepid=1 it's another user's, which hidepid=2 wouldn't even have listed.
+    // It's another user's, whose locks are private. With hidepid, so are its limits.
     if e.reason is :denied { return :unrelated }
     if io.exists("/proc/{pid}") { fail e }
     :ended
   }
+}
+
+// A lock is shown with its descriptor, as in "lock: 1: FLOCK ADVISORY READ 2400 fe:00:INODE 0 EOF".
+fn has_lock(pid: Int, inode: Int) -> Bool {
+  io.list_names("/proc/{pid}/fdinfo").any(descriptor => {
+    details = io.read("/proc/{pid}/fdinfo/{descriptor}") catch io.Error { reason: :missing, .. } {
+      return false  // It has just been closed.
+    }
+
+    details.split('\n').any(line => line.starts_with("lock:") and line.contains(":{inode} "))
+  })
 }
 
 // Returns the first word after this label, in one of the files of /proc.

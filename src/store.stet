@@ -1,5 +1,6 @@
 // The site's state folder, which all runs of this program share.
 import error
+import file_details
 import io
 import json
 import ./ledger { Ledger }
@@ -92,7 +93,7 @@ pub type Turn {
 }
 
 // Why a collector's turn can't be taken: another command has it, or a script has left processes
-// without being seen to succeed. One that has the script's lock but not its mark isn't listed.
+// without being seen to succeed. Another user's is only listed if it has the script's mark.
 pub type Busy = taken | left_running(pids: List<Int>)
 
 fn Store.turn_folder(self, collector: Str) -> Path { "{@folder}/{collector}.turn" }
@@ -118,19 +119,21 @@ pub fn Store.take_turn(self, collector: Str) -> Turn {
         path == lock_path(result.script_folder) and not is_shared
       })
       and any io.list_names(listed) returned names {
-        listed == result.script_folder
-          and any marks.find_processes(sought) returned pids { sought == names and pids.is_empty() }
+        listed == result.script_folder and any marks.find_processes(sought, _) returned pids {
+          sought == names and pids.is_empty()
+        }
       }
   }
 
   held = try_lock(@turn_folder(collector)) else fail Busy.taken
   script_folder = @script_folder(collector)
   is_free = try_lock(script_folder) is not none
-  pids = marks.find_processes(io.list_names(script_folder))
+  script_lock = io.open(script_folder)
+  locked = if is_free { none } else { some(file_details.metadata_of(script_lock).inode) }
+  pids = marks.find_processes(io.list_names(script_folder), locked)
   if not is_free or not pids.is_empty() { fail Busy.left_running(pids) }
 
   // A shared lock is enough to fail the test above, and can be taken without write access.
-  script_lock = io.open(script_folder)
   script_lock.lock(wait: 0s, shared: true)
   Turn { collector, lock: held, script_lock, script_folder }
 }

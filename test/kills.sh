@@ -114,7 +114,7 @@ until "$PROGRAM" site check a 2> err; do grep -q 'still running' err || die "$(c
 [ -e stopped ] || die "a check passed while the helpers were running"
 
 echo "The wrapper is killed after its script has restarted a daemon and exited."
-rm -f finish
+rm -f finish daemon.pid
 "$PROGRAM" site run a --for 1h -- \
   sh -c 'sleep 60 & echo $! > daemon.pid; until [ -e finish ]; do sleep 0.05; done' 2> log &
 wrapper=$!
