@@ -298,6 +298,20 @@ test "a script that fails leaves its collector down until a check passes" {
   })
 }
 
+test "losing the record of outages doesn't bring back a collector that's being patched" {
+  with_site(() => {
+    patching = start_command("site run a --for 1h -- patch")
+    wait(1m)
+    remove_file("site/state/outages.json")
+    expect tool("init").exit_code == 0
+    expect tool("check a").exit_code == 3
+    for name in ["b", "c", "d"] { expect tool("check {name}").exit_code == 0 }
+    expect tool("run b --for 1h -- patch").exit_code == 3
+    expect patching.wait_for_exit(1h) == 0
+    expect tool("ask b --for 1h").exit_code == 0
+  })
+}
+
 test "a script that succeeds doesn't restore a collector that fails its check" {
   with_site(() => {
     Exec.register("probe", Script { code: 1 })
