@@ -631,6 +631,7 @@ type Step =
   | cut(Name, in_hour: Hours)
   | hour_passes
   | reboot
+  | record_is_lost
 
 type Steps = List<Step> where it.size <= 12
 
@@ -669,7 +670,7 @@ test "any series of commands agrees with a plain model" (steps: Steps) {
   with_site(() => {
     Exec.register("quick", Script {})
     start = Clock.now()
-    var model = Model {}
+    var model = Model {}, is_used = false
     for step in steps {
       match step {
         :run(name, hours, outcome) => {
@@ -711,8 +712,14 @@ test "any series of commands agrees with a plain model" (steps: Steps) {
           model.hour += 1
         }
         :reboot => power_loss()
+        :record_is_lost => {
+          remove_file("site/state/outages.json")
+          expect tool("init").exit_code == 0
+          for name in Name.all { model.set_down(name, is_used) }
+        }
       }
 
+      if step is :run(_, _, _) | :ask(_, _) | :check(_, _) | :down(_) { is_used = true }
       status = tool("status").stdout
       for name in Name.all {
         expect status.contains("{name} is down since") == model.down.has(name)
