@@ -51,7 +51,8 @@
   be renamed or removed while it's available. To retire a dead one, take it out of its substations,
   make its check `["true"]`, run `check`, and then remove it from the map and the schedule.
 - Collector names have only ASCII letters, digits, `-`, `_` and `.`.
-- A lost record of outages is an error until someone runs `init`, which never replaces one. After
-  that, run `check` on every collector.
+- A lost record of outages is an error until someone runs `init`, which never replaces one. It knows
+  a site that has been used by what else is in `state/`. If that's gone too, the site looks new and
+  every collector counts as available, so stop all scripts first and then `check` each collector.
 - Times in the schedule need a UTC offset. Times are printed in UTC.
 - `status` exits with 0 even when it warns.

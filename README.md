@@ -26,7 +26,7 @@ safe-offline example check jhb-1                           # jhb-1 is available 
 | `down COLLECTOR --reason TEXT` | Records a fault, so that requests take it into account |
 | `release COLLECTOR PID…` | After a failure or a kill, says that these processes are daemons, and not a script's unfinished work. See below |
 | `status [--ahead 24h]` | Lists the outages, and warns of substations that are short, or will be if nothing comes back |
-| `init` | Starts the record of outages for a new site |
+| `init` | Starts the record of outages for a new site. If a site has lost its record, every collector starts as down |
 
 | Exit code | Meaning |
 |-|-|
@@ -118,6 +118,7 @@ are only tested:
 - That a script's processes are stopped, or else hold off checks, when it fails or when the wrapper,
   the tracker or both are killed. This has the limits given under "Writing a script".
 - `release`, which takes a person's word that a process is a daemon.
+- That every collector starts as down after a lost record.
 - The names of the files, the reading of the command line, and what `status` prints.
 - That a valid request gets through without an error. Generated series of commands are compared
   with a plain model.

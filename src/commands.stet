@@ -82,8 +82,12 @@ fn refusal(collector: Str, busy: Busy) -> Refused {
 }
 
 pub fn init(folder: Path) -> Exit {
-  _ = site.read_power_cuts(folder, site.read_map(folder))
-  store.create(folder)
+  map = site.read_map(folder)
+  _ = site.read_power_cuts(folder, map)
+  if not store.create(folder, map.collectors.keys()).outages.is_empty() {
+    tell("this site's record was lost, so each collector counts as down until it passes its check")
+  }
+
   :ok
 }
 

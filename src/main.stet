@@ -105,7 +105,7 @@ type Command =
   | down(collector: Text, Fault)  // record that a collector has failed
   | release(collector: Text, pids: Pids)  // say that a script left only these daemons
   | status(Forecast)  // list the outages, and the substations that are or will be short
-  | init  // start an empty record of outages, for a new site
+  | init  // start the record of outages, for a new site or after it was lost
 
 data Request {
   duration: Length,  // how long the script and the health check may take, such as 45m

@@ -39,13 +39,23 @@ pub fn lock(site: Path) -> Store {
   Store { folder, lock: held }
 }
 
-// Starts an empty ledger. Nothing else does, since a ledger that has been lost may have had
-// outages.
-pub fn create(site: Path) {
+// Starts a ledger, and returns it. If the folder has been used, its ledger was lost and may have
+// listed any of the collectors, so they all start as down.
+pub fn create(site: Path, collectors: [Text]) -> Ledger {
   io.make_folders(state_path(site))
   store = lock(site)
   if store.has_ledger() { fail error.other("{store.ledger_path()} already exists") }
-  store.save(Ledger.new())
+
+  var ledger = Ledger.new()
+  if not io.list_names(store.folder).is_empty() {
+    now = Clock.now()
+    for name in collectors {
+      ledger.record(name, :reported("the record of outages was lost"), now)
+    }
+  }
+
+  store.save(ledger)
+  ledger
 }
 
 fn Store.ledger_path(self) -> Path { "{@folder}/outages.json" }
