@@ -51,7 +51,9 @@ expect_checks_to_wait() {
 mkdir site
 cat > site/coverage.json <<'END'
 {
-  "collectors": {"a": {"check": ["true"]}, "b": {"check": ["true"]}},
+  "collectors": {
+    "a": {"check": ["true"]}, "b": {"check": ["true"]}, "c": {"check": ["true"]}, "d": {"check": ["true"]}
+  },
   "substations": {"Soweto": {"required": 1, "collectors": ["a", "b"]}}
 }
 END
@@ -99,6 +101,12 @@ wait $wrapper || true
 expect_exit 3 release a "$daemon"
 kill "$daemon"
 expect_checks_to_wait
+
+echo "A script takes a second collector offline through the wrapper, whose tracker is killed."
+start '"$PROGRAM" site run c --for 1h -- sh -c "echo \$PPID > inner.pid; ./helper; true"'
+kill -KILL "$(cat inner.pid)"
+expect_checks_to_wait
+expect_exit 0 check c
 
 echo "Helpers that each start the next and exit can't slip past the search."
 cat > relay <<'END'
