@@ -108,6 +108,33 @@ kill -KILL "$(cat inner.pid)"
 expect_checks_to_wait
 expect_exit 0 check c
 
+echo "However deep wrappers are nested, a helper holds off the checks of just those around it."
+cat > nest <<'END'
+#!/bin/sh
+# Takes each of its arguments offline in turn, and then starts a helper that has only its mark.
+echo $PPID >> trackers
+[ $# = 0 ] || { next=$1; shift; "$PROGRAM" site run "$next" --for 1h -- ./nest "$@"; exit; }
+exec 3<&-
+./helper
+true
+END
+chmod +x nest
+for inner in "" c "c d" "d c"; do
+  for killed in '$p' p; do  # The innermost tracker, or all of them.
+    rm -f trackers
+    start "exec ./nest $inner"
+    victims=$(sed -n "$killed" trackers)
+    kill -STOP $victims
+    kill -KILL $victims
+    wait $wrapper || true
+    for name in b c d; do
+      case $inner in *$name*) expect_exit 3 check $name ;; *) expect_exit 0 check $name ;; esac
+    done
+    expect_checks_to_wait
+    for name in $inner; do eventually "$PROGRAM" site check $name; done
+  done
+done
+
 echo "Helpers that each start the next and exit can't slip past the search."
 cat > relay <<'END'
 #!/bin/sh
