@@ -65,7 +65,8 @@ If the script exits with an error, or the tracker is killed, what the script sta
 `check` and `run` are refused until it has ended. Those processes are known by two things that they
 inherit: a lock on descriptor 3, and a *mark*, which is a limit on file size (`ulimit -f`) too large
 to matter. One that has lost both, as it may under sudo, is missed. So is work that's handed to
-another program, such as systemd or sshd.
+another program, such as systemd or sshd. To take two collectors offline at once, a script can run
+the wrapper again. What that starts is known as part of both scripts, if they're of the same site.
 
 A collector that the script restarted then looks like unfinished work too, as it does if the wrapper
 is killed just as its script exits. The refusal lists the processes. Once you're sure that they're

@@ -8,15 +8,16 @@ import exec
 import io
 import unix
 
-// The mark is its `soft` limit. If there's a real limit already, this is within 0.1% below it.
-pub fn new() -> exec.ResourceLimit {
+// This process's limit on file size. If a script started it, the `soft` one is that script's mark.
+pub fn inherited() -> exec.ResourceLimit {
   :ok(soft, hard) =
     Process.resource_limit(:file_size) else fail error.other("can't read the limit on file size")
-  exec.ResourceLimit {
-    resource: :file_size,
-    soft: max(soft - 1 - Random.below(soft / 1024), 0),
-    hard,
-  }
+  exec.ResourceLimit { resource: :file_size, soft, hard }
+}
+
+// The mark is its `soft` limit. If there's a real limit already, this is within 0.1% below it.
+pub fn new(limit: exec.ResourceLimit) -> exec.ResourceLimit {
+  exec.ResourceLimit { ..limit, soft: max(limit.soft - 1 - Random.below(limit.soft / 1024), 0) }
 }
 
 // The site is locked during a search, so it can't go on forever.

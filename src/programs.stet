@@ -53,7 +53,7 @@ pub fn run_script(script: [Text], turn: Turn) -> Ending {
   claim before exec.run(_, start) {
     start.limits is [limit]
       and limit.resource is :file_size
-      and last Turn.record_mark(marked, mark) returned _
+      and last Turn.record_mark(marked, mark, _) returned _
       and marked.collector == turn.collector
       and mark == limit.soft
   }
@@ -65,8 +65,9 @@ pub fn run_script(script: [Text], turn: Turn) -> Ending {
     :failed(cause) => return ending_of(:failed(cause))
   }
 
-  mark = marks.new()
-  turn.record_mark(mark.soft)
+  inherited = marks.inherited()
+  mark = marks.new(inherited)
+  turn.record_mark(mark.soft, inherited.soft)
   options = exec.Start {
     input: :inherit,
     output: :inherit,

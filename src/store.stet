@@ -100,6 +100,7 @@ pub type Turn {
   lock: io.Lock,
   pub readonly script_lock: io.File,
   script_folder: Path,
+  state_folder: Path,
 }
 
 // Why a collector's turn can't be taken: another command has it, or a script has left processes
@@ -145,12 +146,20 @@ pub fn Store.take_turn(self, collector: Str) -> Turn {
 
   // A shared lock is enough to fail the test above, and can be taken without write access.
   script_lock.lock(wait: 0s, shared: true)
-  Turn { collector, lock: held, script_lock, script_folder }
+  Turn { collector, lock: held, script_lock, script_folder, state_folder: @folder }
 }
 
 // Call this before the script starts. It needs no sync, since no process survives a power failure.
-pub fn Turn.record_mark(self, mark: Int) {
+pub fn Turn.record_mark(self, mark: Int, inherited: Int) {
   io.make_folders("{@script_folder}/{mark}", durable: false)
+
+  // If other collectors' scripts started this wrapper, its script is part of their work. It won't
+  // have their lock or the mark that it inherited, so they have to know it by the new one.
+  for name in io.list_names(@state_folder) {
+    if name.ends_with(".script") and io.exists("{@state_folder}/{name}/{inherited}") {
+      io.make_folders("{@state_folder}/{name}/{mark}", durable: false)
+    }
+  }
 }
 
 // Call this once the script has succeeded. A collector that it restarted has inherited its lock and
