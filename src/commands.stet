@@ -91,14 +91,18 @@ pub fn init(folder: Path) -> Exit {
   :ok
 }
 
-// Decides a request. If it can be granted, returns the collector's turn and the ledger to save.
+// A request that can be granted, with the collector's turn and the ledger to save. It borrows the
+// lock, so it can't keep the turn from other requests once the site is open to them.
+data Approval { locked: read Store, turn: Turn, proposed: Ledger }
+
+// Decides a request, and fails unless it can be granted.
 fn approve(
   folder: Path,
   locked: Store,
   collector: Str,
   duration: Duration,
   script: Str,
-) -> (Turn, Ledger) {
+) -> Approval {
   // Nothing stricter than the request is judged, so a refusal is about this request.
   claim before expect_coverage(known, judged, asked, during) {
     (last read_facts(from, _) returned read and from == folder and identical(read, known))
@@ -120,7 +124,7 @@ fn approve(
   var proposed = copy facts.ledger
   proposed.record(collector, :maintenance(script, window.until), facts.now)
   expect_coverage(facts, proposed, collector, window)
-  (turn, proposed)
+  Approval { locked, turn, proposed }
 }
 
 pub fn ask(folder: Path, collector: Str, duration: Duration) -> Exit {
@@ -169,9 +173,9 @@ fn grant(folder: Path, collector: Str, duration: Duration, script: Str) -> Turn 
   }
 
   locked = store.lock(folder)
-  (turn, proposed) = approve(folder, locked, collector, duration, script)
-  locked.save(proposed)
-  turn
+  approval = approve(folder, locked, collector, duration, script)
+  locked.save(approval.proposed)
+  take approval.turn
 }
 
 pub fn run(folder: Path, collector: Str, duration: Duration, script: [Text]) -> Exit {
