@@ -133,8 +133,10 @@ pub fn ask(folder: Path, collector: Str, duration: Duration) -> Exit {
   // It saves nothing. All that it may make is the empty folders that are locks.
   claim never uses files except [files.read, store.lock, Store.take_turn]
 
-  approval = approve(folder, store.lock(folder), collector, duration, "")
+  locked = store.lock(folder)
+  approval = approve(folder, locked, collector, duration, "")
   _ = take approval
+  _ = take locked
   tell("{collector} could be taken offline now, but nothing is reserved")
   :ok
 }
