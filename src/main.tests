@@ -193,6 +193,7 @@ test "renaming a collector that's down doesn't make it available" {
     expect tool("down a --reason fire").exit_code == 0
     edit_map(`"a"`, `"renamed"`)
     expect_error("ask b --for 1h", "outages.json names a")
+    expect_error("status", "outages.json names a")
   })
 }
 
