@@ -36,7 +36,8 @@ fn read_facts(folder: Path, locked: Store) -> Facts {
   }
 
   claim if succeeds {
-    every name, _ in result.cuts { result.map.collectors.has(name) }
+    (every name, _ in result.cuts { result.map.collectors.has(name) })
+      and (every name, _ in result.ledger.outages { result.map.collectors.has(name) })
   }
 
   map = site.read_map(folder)
