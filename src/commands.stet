@@ -42,7 +42,12 @@ fn read_facts(folder: Path, locked: Store) -> Facts {
 
   map = site.read_map(folder)
   cuts = site.read_power_cuts(folder, map)
-  Facts { map, cuts, ledger: locked.load(), now: Clock.now() }
+  recorded = locked.load()
+
+  // Otherwise, renaming a collector that's down would make it count as available.
+  for name, _ in recorded.outages { map.expect_collector(name, "outages.json") }
+
+  Facts { map, cuts, ledger: recorded, now: Clock.now() }
 }
 
 // Fails unless the collector's substations keep enough coverage, with the ledger as proposed.
@@ -51,16 +56,9 @@ fn expect_coverage(facts: Facts, proposed: Ledger, collector: Str, window: Windo
     coverage.is_safe(collector, facts.map.substations, proposed.down(), facts.cuts, window)
   }
 
-  claim if succeeds {
-    every name, _ in proposed.outages { facts.map.collectors.has(name) }
-  }
-
   claim if fails Refused(_) {
     not coverage.is_safe(collector, facts.map.substations, proposed.down(), facts.cuts, window)
   }
-
-  // Otherwise, renaming a collector that's down would make it count as available.
-  for name, _ in proposed.outages { facts.map.expect_collector(name, "outages.json") }
 
   down = proposed.down()
   shortages = coverage.shortages_around(collector, facts.map.substations, down, facts.cuts, window)
