@@ -370,6 +370,20 @@ test "a wrapper that's interrupted or killed leaves its collector down until a c
   })
 }
 
+test "a script that died isn't said to be running while its collector is checked" {
+  with_site(() => {
+    patching = start_command("site run a --for 1h -- patch")
+    wait(1m)
+    patching.signal(:kill)
+    wait(1m)
+    Exec.register("probe", Script { steps: [:sleep(10s)] })
+    checking = start_command("site check a")
+    wait(5s)
+    expect tool("status").stdout.contains("patch died")
+    expect checking.wait_for_exit(1m) == 0
+  })
+}
+
 // Kills a's wrapper, whose script leaves a helper with this status.
 fn leave_helper(status: Str) {
   patching = start_command("site run a --for 1h -- patch")
