@@ -370,17 +370,25 @@ test "a wrapper that's interrupted or killed leaves its collector down until a c
   })
 }
 
-test "a script that died isn't said to be running while its collector is checked" {
+test "a check doesn't change what status says of a script, until the check ends" {
   with_site(() => {
-    patching = start_command("site run a --for 1h -- patch")
+    patching = start_command("site run a --for {each("1m", "1h")} -- patch")
     wait(1m)
-    patching.signal(:kill)
+    (signal, message) =
+      each((unix.SignalKind.term, "patch was interrupted"), (unix.SignalKind.kill, "patch died"))
+
+    patching.signal(signal)
     wait(1m)
+    before = tool("status")
+    expect before.stdout.contains(message)
+
     Exec.register("probe", Script { steps: [:sleep(10s)] })
     checking = start_command("site check a")
     wait(5s)
-    expect tool("status").stdout.contains("patch died")
-    expect checking.wait_for_exit(1m) == 0
+    expect tool("status") == before
+    checking.signal(:kill)
+    wait(1m)
+    expect tool("status") == before and tool("check a").exit_code == 0
   })
 }
 
