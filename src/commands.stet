@@ -216,7 +216,17 @@ pub fn release(folder: Path, collector: Str, daemons: [Int]) -> Exit {
 
 pub fn check(folder: Path, collector: Str) -> Exit {
   site.read_map(folder).expect_collector(collector, "the command")
-  turn = take_turn(store.lock(folder), collector)
+  locked = store.lock(folder)
+  turn = take_turn(locked, collector)
+
+  // A script that's still on record has died. Unless that's saved, this turn would look like its.
+  var recorded = locked.load()
+  if recorded.outages.get(collector)?.cause is some(:maintenance(script, _)) {
+    recorded.record(collector, :script_failed(script, report.died), Clock.now())
+    locked.save(recorded)
+  }
+
+  _ = take locked
   check_health(folder, turn)
 }
 
