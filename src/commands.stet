@@ -300,15 +300,10 @@ fn restore(folder: Path, collector: Str, checked: Int?) -> Bool {
 
 pub fn status(folder: Path, ahead: Duration) -> Exit {
   // It saves nothing. All that it may make is the empty folders that are locks.
-  claim never uses files except [files.read, store.lock, Store.take_turn]
+  claim never uses files except [files.read, store.lock, Store.is_taken]
 
   for line in status_lines(folder, ahead) { report.print(line) }
   :ok
-}
-
-fn why_busy(locked: Store, collector: Str) -> Busy? {
-  _turn = locked.take_turn(collector) catch Busy(busy) { return busy }
-  none
 }
 
 fn status_lines(folder: Path, ahead: Duration) -> List<Text> {
@@ -316,7 +311,7 @@ fn status_lines(folder: Path, ahead: Duration) -> List<Text> {
   facts = read_facts(folder, locked)
   var lines = List<Text>()
   for name, outage in facts.ledger.outages {
-    lines.push(report.describe_outage(name, outage, why_busy(locked, name), facts.now))
+    lines.push(report.describe_outage(name, outage, locked.is_taken(name), facts.now))
   }
 
   if lines.is_empty() { lines.push("No collector is recorded as down.") }

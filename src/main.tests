@@ -506,7 +506,7 @@ test "if the processes can't be listed, a killed script isn't taken to have ende
     io.remove_tree("/proc")
     if each(false, true) { io.make_folders("/proc") }  // It's there, but isn't mounted.
     expect_error("check a", "/proc")
-    expect Exec.calls == [["patch"]]
+    expect Exec.calls == [["patch"]] and is_down("a")
   })
 }
 

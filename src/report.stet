@@ -58,9 +58,9 @@ pub fn describe_busy(collector: Str, busy: Busy) -> Text {
 // How a script ended, if its wrapper didn't record that.
 pub const died = "died, or its wrapper did"
 
-pub fn describe_outage(collector: Str, outage: Outage, busy: Busy?, now: Moment) -> Text {
+pub fn describe_outage(collector: Str, outage: Outage, is_taken: Bool, now: Moment) -> Text {
   cause = match outage.cause {
-    :maintenance(script, _) if busy != :taken => "{script} {died}"
+    :maintenance(script, _) if not is_taken => "{script} {died}"
     :maintenance(script, due) if now >= due => "{script} is overdue since {format_time(due)}"
     :maintenance(script, due) => "{script} is running, and is due by {format_time(due)}"
     :script_failed(script, how) => "{script} {how}"

@@ -149,6 +149,13 @@ pub fn Store.take_turn(self, collector: Str) -> Turn {
   Turn { collector, lock: held, script_lock, script_folder, state_folder: @folder }
 }
 
+// Whether another command has this collector's turn.
+pub fn Store.is_taken(self, collector: Str) -> Bool {
+  claim never uses files except [io.make_folders, io.lock]
+
+  try_lock(@turn_folder(collector)) is none
+}
+
 // Call this before the script starts. It needs no sync, since no process survives a power failure.
 pub fn Turn.record_mark(self, mark: Int, inherited: Int) {
   io.make_folders("{@script_folder}/{mark}", durable: false)
