@@ -109,6 +109,7 @@ pub type Busy = taken | left_running(pids: List<Int>)
 
 fn Store.turn_folder(self, collector: Str) -> Path { "{@folder}/{collector}.turn" }
 fn Store.script_folder(self, collector: Str) -> Path { "{@folder}/{collector}.script" }
+fn mark_path(script_folder: Path, mark: Int) -> Path { "{script_folder}/{mark}" }
 
 // A turn is only ever taken under the site's lock, so one that's taken just to look keeps nobody
 // out.
@@ -158,13 +159,18 @@ pub fn Store.is_taken(self, collector: Str) -> Bool {
 
 // Call this before the script starts. It needs no sync, since no process survives a power failure.
 pub fn Turn.record_mark(self, mark: Int, inherited: Int) {
-  io.make_folders("{@script_folder}/{mark}", durable: false)
+  claim if succeeds {
+    any io.make_folders(path, _) returned _ { path == mark_path(@script_folder, mark) }
+  }
+
+  io.make_folders(mark_path(@script_folder, mark), durable: false)
 
   // If other collectors' scripts started this wrapper, its script is part of their work. It won't
   // have their lock or the mark that it inherited, so they have to know it by the new one.
   for name in io.list_names(@state_folder) {
-    if name.ends_with(".script") and io.exists("{@state_folder}/{name}/{inherited}") {
-      io.make_folders("{@state_folder}/{name}/{mark}", durable: false)
+    folder: Path = "{@state_folder}/{name}"
+    if name.ends_with(".script") and io.exists(mark_path(folder, inherited)) {
+      io.make_folders(mark_path(folder, mark), durable: false)
     }
   }
 }
