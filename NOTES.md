@@ -6,6 +6,17 @@
   ahead, so counting them all would refuse everything. A request says how long it needs (`--for`),
   and the cuts in that time count. A script that overruns or dies can therefore leave its collector
   down into a later cut. Nothing can take that grant back, so `status` warns of it.
+- **Should a script that exits with 0 be trusted to have finished?** It is, so that it can restart
+  its collector. If it leaves a job in the background that stops the collector after the check, that
+  outage is unknown, and a substation can go dark. The alternative is to hold off the check as after
+  a failure, and ask for a `release` whenever a script starts a daemon.
+- **May scripts use sudo, ssh or systemd, or wrap a script of another site?** They may, but after a
+  failure or a kill that work may not be found, and a check can pass while it runs. The alternative
+  is a control group for each script, which would need rights to make one, and would only help with
+  sudo and other sites.
+- **Should `init` trust a site whose whole `state/` is empty or gone?** It does, since it looks just
+  like a new one, so every collector counts as available. The alternative is to start every site
+  with all its collectors down until they're checked.
 - **Should a script that overruns be stopped?** It isn't. Stopping a patch halfway wouldn't bring
   the collector back.
 - **Does a collector need a health check after a power cut?** It doesn't: it counts again when the
@@ -40,6 +51,8 @@
 - A script that fails or is interrupted isn't followed by a check, since it may have set off a reboot
   that is still to come. Someone has to run `check`.
 - A script that is missing or isn't executable is rejected before any outage is recorded.
+- A script doesn't get the caller's descriptors above 2, so `<(…)` can't be one of its arguments.
+- A check whose command is interrupted or killed leaves the collector up or down, as it was.
 - A collector has one script or check at a time. A second is refused, and doesn't wait.
 - `release` is refused while a wrapper or a check is running, and if it leaves out a process that
   has the script's mark or its lock.
@@ -51,8 +64,8 @@
   be renamed or removed while it's available. To retire a dead one, take it out of its substations,
   make its check `["true"]`, run `check`, and then remove it from the map and the schedule.
 - Collector names have only ASCII letters, digits, `-`, `_` and `.`.
-- A lost record of outages is an error until someone runs `init`, which never replaces one. It knows
-  a site that has been used by what else is in `state/`. If that's gone too, the site looks new and
-  every collector counts as available, so stop all scripts first and then `check` each collector.
+- A lost record of outages is an error until someone runs `init`, which never replaces one. If the
+  rest of `state/` was lost too, stop all scripts first, and afterwards `check` each collector.
+- The map and the schedule can't be links that lead out of the site's folder.
 - Times in the schedule need a UTC offset. Times are printed in UTC.
 - `status` exits with 0 even when it warns.

@@ -95,11 +95,12 @@ Proved about a check:
   collector, with those arguments and that time limit, and the check exited with 0.
 - A check doesn't clear a fault that was recorded after it began.
 - A check that ends in any other way is recorded as an outage, as is a `down`, unless the command
-  stops with an error.
+  stops with an error, or is itself interrupted or killed.
 - `run` only runs the check after its script has exited with 0.
 - No check or script starts unless the collector's locks were free, and the search for an earlier
   script's marks found nothing. A script's mark is recorded before it starts, and is only dropped
-  after its exit with 0, or by `release`. The search itself is only tested.
+  after its exit with 0, or by `release`. The search itself is only tested, and so is the recording
+  of a nested script's mark for the scripts around it.
 
 Proved about the record of outages:
 
@@ -121,6 +122,7 @@ are only tested:
 - `release`, which takes a person's word that a process is a daemon.
 - That every collector starts as down after a lost record.
 - The names of the files, the reading of the command line, and what `status` prints.
+- That `ask` never makes a collector look busy to another request.
 - That a valid request gets through without an error. Generated series of commands are compared
   with a plain model.
 - Speed: a decision takes about 0.1 s with 1,000 collectors, 5,000 substations and 270,000 cuts.
