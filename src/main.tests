@@ -179,7 +179,8 @@ test "status lists outages, and warns of one that a later cut would make unsafe"
 
 test "a damaged ledger grants nothing, and is left as it is" {
   with_site(() => {
-    damaged = each("", "\{}", `{"outages": {"a"`)
+    overflowing = `{"outages": {}, "last_revision": 9223372036854775807}`
+    damaged = each("", "\{}", `{"outages": {"a"`, overflowing)
     write_file("site/state/outages.json", damaged)
     expect_error("ask c --for 1h", "outages.json")
     expect_error("down c --reason fire", "outages.json")
