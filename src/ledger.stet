@@ -34,6 +34,9 @@ pub fn Ledger.down(self) -> Set<Text> {
   names
 }
 
+// Only damage could use up the revisions.
+pub fn Ledger.can_record(self) -> Bool { @last_revision < Int.max_value() }
+
 // Lists the collector as down. If it's down already, only the cause and the revision change.
 pub fn Ledger.record(edit self, collector: Str, take cause: Cause, now: Moment) {
   claim every name: Text {

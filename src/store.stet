@@ -76,7 +76,12 @@ pub fn Store.load(self) -> Ledger {
   }
 
   contents = io.read(@ledger_path())
-  json.decode_saved<Ledger>(contents) catch e { fail error.other("{@ledger_path()}: {e}") }
+  ledger = json.decode_saved<Ledger>(contents) catch e { fail error.other("{@ledger_path()}: {e}") }
+  if not ledger.can_record() {
+    fail error.other("{@ledger_path()}: last_revision is too large")
+  }
+
+  ledger
 }
 
 // When this returns, the ledger will survive a power failure.
