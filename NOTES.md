@@ -2,33 +2,12 @@
 
 ## Open questions about the spec
 
-- **Which power cuts count against a request?** With load shedding there is always another cut
-  ahead, so counting them all would refuse everything. A request says how long it needs (`--for`),
-  and the cuts in that time count. A script that overruns or dies can therefore leave its collector
-  down into a later cut. Nothing can take that grant back, so `status` warns of it.
-- **Should a script that exits with 0 be trusted to have finished?** It is, so that it can restart
-  its collector. If it leaves a job in the background that stops the collector after the check, that
-  outage is unknown, and a substation can go dark. The alternative is to hold off the check as after
-  a failure, and ask for a `release` whenever a script starts a daemon.
-- **May scripts use sudo, ssh or systemd, or wrap a script of another site?** They may, but after a
-  failure or a kill that work may not be found, and a check can pass while it runs. The alternative
-  is a control group for each script, which would need rights to make one, and would only help with
-  sudo and other sites.
-- **Should `init` trust a site whose whole `state/` is empty or gone?** It does, since it looks just
-  like a new one, so every collector counts as available. The alternative is to start every site
-  with all its collectors down until they're checked.
-- **Should a script that overruns be stopped?** It isn't. Stopping a patch halfway wouldn't bring
-  the collector back.
-- **Does a collector need a health check after a power cut?** It doesn't: it counts again when the
-  scheduled cut ends. Running `check` then records it as down if it didn't come back.
-- **May a script run on a collector that is already down?** Only under the same rule as any other
-  request, since a collector that counts as down may in fact be the last one working. If its
-  substation is short, repair it by hand and run `check`.
-- **Who decides that a process is a daemon, if its script wasn't seen to succeed?** A person does,
-  with `release`, and rule 5 then rests on their word. The program can't tell a restarted collector
-  from a helper that's about to stop one. Without `release`, the only way out would be to stop a
-  collector that is working. So a script that restarts its collector itself and then exits with an
-  error needs a `release` too.
+- **What if a booked collector leaves the map?** Like any unknown name, that's an error for `ask`,
+  `book`, `status` and an unbooked `run`, until the booking is cancelled or has ended. Otherwise a
+  renamed collector would lose its slot without a word. Booked runs of other collectors go ahead.
+- **Does a running script's collector count as back when it's due, if `down` has reported a fault
+  meanwhile?** It doesn't, since its outage is now the fault's. Its granted time still can't be
+  booked.
 
 ## Rules that must always hold
 
@@ -42,7 +21,15 @@
    fault. Unless the script succeeded, all that it started has to have ended too, or been released.
 6. If the map, the schedule or the record of outages is missing or can't be understood, nothing is
    granted.
-7. A refusal for lack of coverage names a substation that really would be short.
+7. A refusal for lack of coverage names a substation that really would be short. Unless the run is
+   booked, that counts the bookings as down too.
+8. Nothing is booked, and no unbooked run is granted, unless its slot is acceptable.
+9. If the map and cuts don't change, nothing fails and every script keeps to its time, a booked run
+   is never refused for lack of coverage, whatever other teams ask for, even simultaneously.
+10. A booking never gets a script started that rule 1 would refuse.
+11. A booking starts at most one script, and its number is never reused.
+12. A booking lasts, through kills and reboots, until it's used, cancelled or past its end.
+13. Bookings never hold up `check`, `down` or `release`, and a run that's waiting holds up nobody.
 
 ## Other rules that a user would notice
 
@@ -67,5 +54,11 @@
 - A lost record of outages is an error until someone runs `init`, which never replaces one. If the
   rest of `state/` was lost too, stop all scripts first, and afterwards `check` each collector.
 - The map and the schedule can't be links that lead out of the site's folder.
-- Times in the schedule need a UTC offset. Times are printed in UTC.
+- Times in the schedule need a UTC offset. Times are printed in UTC, rounded down to the second. A
+  slot that starts now, or when a script is due, can have a fraction of a second that isn't shown.
+- For bookings, a script is still running for as long as its wrapper is, which includes its check.
+- `book` doesn't mind a check that's under way, or processes that a script has left.
+- A waiting run tries again every two seconds. A file that can't be read, or a script that has gone
+  missing, ends it with 2, and the booking stays.
+- Bookings are lost with the record of outages. After `init`, their numbers go on from the last one.
 - `status` exits with 0 even when it warns.

@@ -73,6 +73,23 @@ is killed just as its script exits. The refusal lists the processes. Once you're
 only daemons, name them all in `release`, and run `check`. They keep running. Run `release` as root
 if they belong to several users, since nobody else can see which of another user's have the lock.
 
+## Limits
+
+- Only the cuts during `--for` count against a request. A script that overruns isn't stopped, so
+  one that overruns or dies can leave its collector down into a later cut. `status` warns of that.
+- A script that exits with 0 is trusted to have finished. If it leaves a job in the background that
+  stops the collector after the check, that outage is unknown, and a substation can go dark.
+- Scripts may use sudo, ssh or systemd, or wrap a script of another site. After a failure or a kill
+  that work may not be found, and a check can pass while it runs.
+- A site whose whole `state/` is empty or gone looks new, so `init` counts every collector as
+  available.
+- A collector counts again when its scheduled cut ends, with no check. If it didn't come back,
+  that's unknown until someone runs `check` or `down`.
+- A script for a collector that's already down is judged like any other, since that collector may
+  in fact be the last one working. If its substation is short, repair it by hand and run `check`.
+- `release` takes a person's word that a process is a daemon, and not a helper that's about to stop
+  the collector. A script that restarts its collector and then exits with an error needs one too.
+
 ## What's proved and what's tested
 
 Proved about a grant, for every map, schedule and record of outages:
