@@ -1,6 +1,9 @@
 // The record of outages. A collector counts as down for as long as it's listed here, whatever has
 // become of the process that listed it.
+//
+// The bookings are in the same record, so that one save turns a booking into an outage.
 import json { Json }
+import ./coverage { Window }
 
 // `maintenance` is recorded before its script starts, so it's also what a crash leaves behind.
 pub type Cause =
@@ -12,10 +15,24 @@ pub type Cause =
 // An outage gets a new `revision` whenever it's recorded again.
 pub data Outage { revision: Int, since: Moment, cause: Cause }
 
-pub type Ledger { pub readonly outages: Map<Text, Outage>, last_revision: Int }
-  claim every _, outage in @outages { outage.revision <= @last_revision }
+pub data Slot { collector: Text, window: Window }
+pub data Booking { slot: Slot, reason: Text }
 
-pub Ledger is Json { is_saved = true }
+// `bookings` goes by number, and may still have some that are past their end.
+pub type Ledger {
+  pub readonly outages: Map<Text, Outage>,
+  last_revision: Int,
+  pub readonly bookings: Map<Int, Booking> = Map(),
+  pub readonly last_booking: Int = 0,
+}
+  claim every _, outage in @outages { outage.revision <= @last_revision }
+  claim every number, _ in @bookings { number <= @last_booking }
+
+// Until something is booked, a wrapper from before there were bookings can still read this.
+pub Ledger is Json {
+  is_saved = true
+  omits_defaults = true
+}
 
 pub fn Ledger.new() -> Ledger { Ledger { outages: Map(), last_revision: 0 } }
 
@@ -34,8 +51,10 @@ pub fn Ledger.down(self) -> Set<Text> {
   names
 }
 
-// Only damage could use up the revisions.
-pub fn Ledger.can_record(self) -> Bool { @last_revision < Int.max_value() }
+// Only damage could use up the revisions or the bookings' numbers.
+pub fn Ledger.can_record(self) -> Bool {
+  @last_revision < Int.max_value() and @last_booking < Int.max_value()
+}
 
 // Lists the collector as down. If it's down already, only the cause and the revision change.
 pub fn Ledger.record(edit self, collector: Str, take cause: Cause, now: Moment) {
@@ -66,6 +85,16 @@ pub fn Ledger.restore(edit self, collector: Str, checked: Int?) -> Bool {
   _ = @outages.swap_remove(collector)
   true
 }
+
+// Returns the booking's number. Bookings that are past their end are dropped.
+pub fn Ledger.book(edit self, take booking: Booking, now: Moment) -> Int {
+  @bookings.retain((_, earlier) => earlier.is_current(now))
+  @last_booking += 1
+  @bookings[@last_booking] = booking
+  @last_booking
+}
+
+pub fn Booking.is_current(self, now: Moment) -> Bool { now < @slot.window.until }
 
 test "an outage that's recorded again keeps its start" {
   var ledger = Ledger.new()

@@ -78,7 +78,7 @@ pub fn Store.load(self) -> Ledger {
   contents = io.read(@ledger_path())
   ledger = json.decode_saved<Ledger>(contents) catch e { fail error.other("{@ledger_path()}: {e}") }
   if not ledger.can_record() {
-    fail error.other("{@ledger_path()}: last_revision is too large")
+    fail error.other("{@ledger_path()}: last_revision or last_booking is too large")
   }
 
   ledger
