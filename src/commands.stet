@@ -1,11 +1,13 @@
 // What each command does. They fail if the site's files can't be read or saved.
 //
 // Printing may block, so nothing is printed while the site is locked.
-import ./coverage { PowerCuts, Window }
-import ./ledger { Cause, Ledger }
+import error
+import ./coverage { Window }
+import ./ledger { Booking, Cause, Ledger, Slot }
 import ./programs
 import ./report { tell }
-import ./site { Collector, CoverageMap }
+import ./site
+import ./slots { Facts }
 import ./store { Busy, Store, Turn }
 
 pub table Exit  | code: u8 {
@@ -18,9 +20,6 @@ pub table Exit  | code: u8 {
 
 // A request that can't be granted now, but may be later.
 pub data Refused { reasons: List<Text> }
-
-// All that a decision rests on. It's only true for as long as the site stays locked.
-data Facts { map: CoverageMap, cuts: PowerCuts, ledger: Ledger, now: Moment }
 
 fn read_facts(folder: Path, locked: Store) -> Facts {
   // Each fact is read afresh, during this call, which borrows the lock throughout.
@@ -47,7 +46,31 @@ fn read_facts(folder: Path, locked: Store) -> Facts {
   // Otherwise, renaming a collector that's down would make it count as available.
   for name, _ in recorded.outages { map.expect_collector(name, "outages.json") }
 
-  Facts { map, cuts, ledger: recorded, now: Clock.now() }
+  var running = Set<Text>()
+  for name, outage in recorded.outages {
+    if outage.cause is :maintenance(_, _) and locked.is_taken(name) { running.add(name) }
+  }
+
+  Facts { map, cuts, ledger: recorded, running, now: Clock.now() }
+}
+
+// Otherwise, renaming a collector would let other teams take its slots.
+fn expect_known_bookings(facts: Facts) {
+  for number, booking in facts.ledger.bookings {
+    name = booking.slot.collector
+    if booking.is_current(facts.now) and not facts.map.collectors.has(name) {
+      fail error.other("booking {number} names {name}, which isn't a collector in the coverage map")
+    }
+  }
+}
+
+fn expect_acceptable(facts: Facts, slot: Slot) {
+  obstacles = facts.obstacles(slot)
+  if obstacles.is_empty() { return }
+
+  fail Refused {
+    reasons: obstacles.map(obstacle => report.describe_obstacle(obstacle, slot, facts)),
+  }
 }
 
 // Fails unless the collector's substations keep enough coverage, with the ledger as proposed.
@@ -130,7 +153,7 @@ pub fn ask(folder: Path, collector: Str, duration: Duration) -> Exit {
   claim if fails Refused(_) { approve failed Refused(_) }
 
   // It saves nothing. All that it may make is the empty folders that are locks.
-  claim never uses files except [files.read, store.lock, Store.take_turn]
+  claim never uses files except [files.read, store.lock, Store.take_turn, Store.is_taken]
 
   locked = store.lock(folder)
   approval = approve(folder, locked, collector, duration, "")
@@ -194,6 +217,37 @@ pub fn run(folder: Path, collector: Str, duration: Duration, script: [Text]) -> 
   record(folder, collector, :script_failed(name, how))
   tell("{collector} stays down until it passes its check, since {name} {how}")
   :script_failed
+}
+
+pub fn book(folder: Path, collector: Str, duration: Duration, reason: Str, from: Moment?) -> Exit {
+  locked = store.lock(folder)
+  facts = read_facts(folder, locked)
+  facts.map.expect_collector(collector, "the command")
+  expect_known_bookings(facts)
+  start = from else facts.now
+  if start < facts.now { fail error.other("--from is in the past") }
+
+  slot = Slot { collector, window: Window { from: start, until: start + duration } }
+  expect_acceptable(facts, slot)
+  var recorded = take facts.ledger
+  number = recorded.book(Booking { slot, reason }, facts.now)
+  locked.save(recorded)
+  _ = take locked
+  report.print("{number} {report.format_time(start)} {report.format_time(slot.window.until)}")
+  :ok
+}
+
+// It doesn't read the map, which the booking's collector may have left.
+pub fn cancel(folder: Path, number: Int) -> Exit {
+  locked = store.lock(folder)
+  var recorded = locked.load()
+  if not (recorded.bookings.get(number) is some(booking) and booking.is_current(Clock.now())) {
+    fail error.other("there's no current booking {number}")
+  }
+
+  recorded.end_booking(number)
+  locked.save(recorded)
+  :ok
 }
 
 // Records an outage that nobody asked for. It has happened already, so it's never refused.
@@ -309,6 +363,7 @@ pub fn status(folder: Path, ahead: Duration) -> Exit {
 fn status_lines(folder: Path, ahead: Duration) -> List<Text> {
   locked = store.lock(folder)
   facts = read_facts(folder, locked)
+  expect_known_bookings(facts)
   var lines = List<Text>()
   for name, outage in facts.ledger.outages {
     lines.push(report.describe_outage(name, outage, locked.is_taken(name), facts.now))
@@ -316,6 +371,11 @@ fn status_lines(folder: Path, ahead: Duration) -> List<Text> {
 
   if lines.is_empty() { lines.push("No collector is recorded as down.") }
   _ = take locked  // A long forecast mustn't hold up requests.
+
+  var bookings = facts.ledger.bookings.entry_list()
+  bookings.retain(entry => entry.value.is_current(facts.now))
+  bookings.sort_by(entry => (entry.value.slot.window.from, entry.key))
+  for entry in bookings { lines.push(report.describe_booking(entry.key, entry.value)) }
 
   down = facts.ledger.down()
   window = Window { from: facts.now, until: facts.now + ahead }

@@ -94,6 +94,8 @@ pub fn Ledger.book(edit self, take booking: Booking, now: Moment) -> Int {
   @last_booking
 }
 
+pub fn Ledger.end_booking(edit self, number: Int) { _ = @bookings.swap_remove(number) }
+
 pub fn Booking.is_current(self, now: Moment) -> Bool { now < @slot.window.until }
 
 test "an outage that's recorded again keeps its start" {

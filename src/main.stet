@@ -5,6 +5,7 @@ import cli
 import error
 import exec
 import io
+import time
 import ./commands { Exit }
 import ./programs
 import ./report { tell }
@@ -101,14 +102,22 @@ data Options {
 type Command =
   | run(collector: Text, script: Script, Request)  // run a script that takes a collector offline
   | ask(collector: Text, Request)  // say whether a collector could be taken offline now
+  | book(collector: Text, Wish)  // book a slot in which to run a script
+  | cancel(number: Int)  // end a booking
   | check(collector: Text)  // run a collector's health check, and record what it finds
   | down(collector: Text, Fault)  // record that a collector has failed
   | release(collector: Text, pids: Pids)  // say that a script left only these daemons
-  | status(Forecast)  // list the outages, and the substations that are or will be short
+  | status(Forecast)  // list the outages and bookings, and warn of shortages
   | init  // start the record of outages, for a new site or after it was lost
 
 data Request {
   duration: Length,  // how long the script and the health check may take, such as 45m
+}
+
+data Wish {
+  duration: Length,       // how long the slot is, such as 2h
+  reason: Text,           // what it's for, for status to show
+  from: time.Timestamp?,  // its earliest start, such as 2027-03-01T17:00:00+02:00, or else now
 }
 
 data Fault {
@@ -125,6 +134,11 @@ type Length = Duration where it > 0s, "has to be longer than 0s"
 
 Options is cli.Cli { site as "SITE", command as "COMMAND" }
 Request is cli.Cli { duration as "--for DURATION" }
+
+Wish is cli.Cli {
+  duration as "--for DURATION", reason as "--reason TEXT", from as "--from TIME"
+}
+
 Fault is cli.Cli { reason as "--reason TEXT" }
 Forecast is cli.Cli { ahead as "--ahead DURATION" }
 
@@ -133,6 +147,9 @@ fn perform(options: Options) -> Exit {
   match options.command {
     :run(collector, script, request) => commands.run(folder, collector, request.duration, script)
     :ask(collector, request) => commands.ask(folder, collector, request.duration)
+    :book(collector, wish) =>
+      commands.book(folder, collector, wish.duration, wish.reason, wish.from?.moment())
+    :cancel(number) => commands.cancel(folder, number)
     :check(collector) => commands.check(folder, collector)
     :down(collector, fault) => commands.mark_down(folder, collector, fault.reason)
     :release(collector, pids) => commands.release(folder, collector, pids)

@@ -643,6 +643,122 @@ test "whatever fails, a collector that never passes its check is never restored"
   })
 }
 
+// Books a slot that starts this long from now.
+fn book(collector: Str, starts_in: Duration, length: Str) -> CommandResult {
+  from = (Clock.now() + starts_in).round_down(1s)
+  tool("book {collector} --for {length} --reason kernel --from {from}")
+}
+
+fn is_booked(number: Int) -> Bool {
+  status = tool("status")
+  expect status.exit_code == 0
+  status.stdout.contains("Booking {number}:")
+}
+
+test "status lists bookings after the outages, by start and then number" {
+  with_site(() => {
+    expect tool("book a --for 1h --reason 'new disk' --from 2099-03-01T17:00:00+02:00")
+      == CommandResult { stdout: "1 2099-03-01T15:00:00Z 2099-03-01T16:00:00Z\n" }
+    for name in ["b", "a", "c"] {
+      day = if name == "b" { "2099-04-01" } else { "2099-02-01" }
+      expect tool("book {name} --for 2h --reason kernel --from {day}T00:00:00Z").exit_code == 0
+    }
+
+    expect tool("cancel 1") == CommandResult {}
+    expect tool("status").stdout
+      == "No collector is recorded as down.\n"
+        + "Booking 3: a from 2099-02-01T00:00:00Z until 2099-02-01T02:00:00Z: kernel\n"
+        + "Booking 4: c from 2099-02-01T00:00:00Z until 2099-02-01T02:00:00Z: kernel\n"
+        + "Booking 2: b from 2099-04-01T00:00:00Z until 2099-04-01T02:00:00Z: kernel\n"
+  })
+}
+
+test "a booking needs a known collector, a reason, and a start with an offset that isn't past" {
+  with_site(() => {
+    expect_error("book z --for 1h --reason kernel", "names z")
+    expect_error("book a --for 1h", "--reason")
+    expect_error("book a --for 0s --reason kernel", "--for")
+    expect_error("book a --for 1h --reason kernel --from 2099-03-01T17:00:00", "--from")
+    expect book("a", -1s, "1h").exit_code == 2
+    expect tool("book a --for 1h --reason kernel").stdout.starts_with("1 ")
+  })
+}
+
+test "a refused booking names the bookings in its way, and books nothing" {
+  with_site(() => {
+    expect tool("book a --for 2h --reason kernel --from 2099-03-01T10:00:00Z").exit_code == 0
+    dark = "Soweto dark at 2099-03-01T11:00:00Z, with 0 of 1 required collector "
+      + "(a has booking 1, b would be offline)\n"
+    expect tool("book b --for 2h --reason kernel --from 2099-03-01T11:00:00Z") == CommandResult {
+      exit_code: 3,
+      stderr: "safe-offline: refused: it would leave {dark}"
+        + "safe-offline: refused: booking 1 wouldn't be safe beside it: {dark}",
+    }
+
+    expect tool("book a --for 2h --reason kernel --from 2099-03-01T11:00:00Z") == CommandResult {
+      exit_code: 3,
+      stderr: "safe-offline: refused: a has booking 1 "
+        + "from 2099-03-01T10:00:00Z until 2099-03-01T12:00:00Z\n",
+    }
+
+    expect tool("book b --for 2h --reason kernel --from 2099-03-01T12:00:00Z").stdout
+      .starts_with("2 ")
+  })
+}
+
+test "a booking lasts until it's cancelled or past its end, and its number isn't used again" {
+  with_site(() => {
+    expect book("a", 1h, "1h").exit_code == 0
+    power_loss()
+    move_clock(119m)
+    expect is_booked(1)
+    if each(false, true) { move_clock(1m) } else { expect tool("cancel 1") == CommandResult {} }
+    expect not is_booked(1)
+    for number in [0, 1, 2] { expect_error("cancel {number}", "no current booking") }
+    expect book("a", 1h, "1h").stdout.starts_with("2 ")
+  })
+}
+
+test "a script's collector counts as back when it's due, unless it has died or is overdue" {
+  with_site(() => {
+    patching = start_command("site run a --for 5m -- patch")
+    wait(1m)
+    for name in ["a", "b"] { expect book(name, 3m, "1m").exit_code == 3 }
+    expect book("a", 5m, "1m").exit_code == 0 and book("b", 6m, "1m").exit_code == 0
+    if each(false, true) {
+      patching.signal(:kill)
+      wait(1m)
+    } else {
+      wait(5m)
+    }
+
+    expect book("b", 24h, "1h").stderr.contains("a is down")
+  })
+}
+
+test "a booked collector that leaves the map is an error until its booking has ended" {
+  with_site(() => {
+    expect book("a", 1h, "1h").exit_code == 0
+    edit_map(`"a"`, `"renamed"`)
+    for command in ["status", "book b --for 2h --reason kernel"] {
+      expect_error(command, "booking 1 names a")
+    }
+
+    for command in ["down c --reason fire", "release c 77", "check c"] {
+      expect tool(command).exit_code == 0
+    }
+
+    if each(false, true) { move_clock(2h) } else { expect tool("cancel 1") == CommandResult {} }
+    expect tool("status").exit_code == 0
+  })
+}
+
+test "a site that has never had a booking keeps its record as it did before there were any" {
+  with_site(() => {
+    expect read_file("site/state/outages.json") == `{"outages":{},"last_revision":0}` + "\n"
+  })
+}
+
 type Name = a | b | c | d
 type Hours = Int where 1 <= it <= 3
 type Outcome = works | dies | breaks_collector
