@@ -141,8 +141,10 @@ fn approve(
 
   facts = read_facts(folder, locked)
   facts.map.expect_collector(collector, "the command")
+  expect_known_bookings(facts)
   turn = take_turn(locked, collector)
   window = Window { from: facts.now, until: facts.now + duration }
+  expect_acceptable(facts, Slot { collector, window })
   var proposed = copy facts.ledger
   proposed.record(collector, :maintenance(script, window.until), facts.now)
   expect_coverage(facts, proposed, collector, window)
@@ -383,6 +385,15 @@ fn status_lines(folder: Path, ahead: Duration) -> List<Text> {
     at = substation.first_shortage(down, facts.cuts, window) else continue
     shortage = coverage.Shortage { substation: name, at }
     lines.push("Warning: {report.describe_shortage(shortage, substation, none, down, facts.cuts)}")
+  }
+
+  for entry in bookings {
+    slot = entry.value.slot
+    problems = facts.shortages(slot, slot)
+      .map(shortage => { report.describe_slot_shortage(shortage, slot, none, facts) })
+
+    if problems.is_empty() { continue }
+    lines.push("Warning: booking {entry.key} is no longer safe: {problems.join("; ")}")
   }
 
   lines

@@ -740,7 +740,12 @@ test "a booked collector that leaves the map is an error until its booking has e
   with_site(() => {
     expect book("a", 1h, "1h").exit_code == 0
     edit_map(`"a"`, `"renamed"`)
-    for command in ["status", "book b --for 2h --reason kernel"] {
+    for command in [
+      "status",
+      "book b --for 2h --reason kernel",
+      "ask b --for 2h",
+      "run b --for 2h -- patch",
+    ] {
       expect_error(command, "booking 1 names a")
     }
 
@@ -750,6 +755,62 @@ test "a booked collector that leaves the map is an error until its booking has e
 
     if each(false, true) { move_clock(2h) } else { expect tool("cancel 1") == CommandResult {} }
     expect tool("status").exit_code == 0
+  })
+}
+
+test "an unbooked request is refused if it would reach into a booking that it clashes with" {
+  with_site(() => {
+    expect book("a", 2h, "1h").exit_code == 0
+    for name in ["a", "b"] {
+      for command in ["ask {name} --for 121m", "run {name} --for 121m -- patch"] {
+        refusal = tool(command)
+        expect refusal.exit_code == 3 and refusal.stderr.contains("booking 1")
+      }
+    }
+
+    expect Exec.calls.is_empty() and tool("ask c --for 3h").exit_code == 0
+    expect tool("run b --for 119m -- patch").exit_code == 0
+  })
+}
+
+test "an unbooked request is refused if it would leave a booking unsafe after its own time" {
+  with_site(() => {
+    at = schedule_later_clash()
+    expect book("c", 30m, "3h").exit_code == 0
+    expect tool("ask d --for 29m").exit_code == 0
+    expect tool("ask d --for 31m") == CommandResult {
+      exit_code: 3,
+      stderr: "safe-offline: refused: booking 1 wouldn't be safe beside it: Benoni dark at {at}, "
+        + "with 0 of 1 required collector (b has a power cut, c has booking 1, d would be offline)\n",
+    }
+  })
+}
+
+test "status warns of a booking that's no longer safe, however far ahead, after other warnings" {
+  with_site(() => {
+    expect tool("book b --for 1h --reason kernel --from 2099-03-01T10:00:00Z").exit_code == 0
+    expect book("d", 1h, "1h").exit_code == 0 and not tool("status").stdout.contains("Warning")
+    for name in ["a", "d"] { expect tool("down {name} --reason fire").exit_code == 0 }
+    _ = schedule_cut(["b"], 5h)
+    status = tool("status")
+    warnings = status.stdout.lines().filter(line => line.starts_with("Warning"))
+    expect status.exit_code == 0 and warnings.size == 3
+    expect warnings[2]
+      == "Warning: booking 1 is no longer safe: "
+        + "Soweto dark at 2099-03-01T10:00:00Z, with 0 of 1 required collector "
+        + "(a is down, b has booking 1); "
+        + "Benoni short at 2099-03-01T10:00:00Z, with 1 of 2 required collectors "
+        + "(b has booking 1, d is down)"
+  })
+}
+
+test "a booking doesn't hold up a check, a report or a release" {
+  with_site(() => {
+    expect tool("book a --for 1h --reason kernel").exit_code == 0
+    name = each("a", "b")
+    for command in ["down {name} --reason fire", "release {name} 77", "check {name}"] {
+      expect tool(command).exit_code == 0 and is_booked(1)
+    }
   })
 }
 
