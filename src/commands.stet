@@ -6,6 +6,7 @@ import ./coverage { Window }
 import ./ledger { Booking, Cause, Ledger, Slot }
 import ./programs
 import ./report { tell }
+import ./search
 import ./site
 import ./slots { Facts }
 import ./store { Busy, Store, Turn }
@@ -221,14 +222,23 @@ pub fn run(folder: Path, collector: Str, duration: Duration, script: [Text]) -> 
   :script_failed
 }
 
-pub fn book(folder: Path, collector: Str, duration: Duration, reason: Str, from: Moment?) -> Exit {
+pub fn book(
+  folder: Path,
+  collector: Str,
+  duration: Duration,
+  reason: Str,
+  from: Moment?,
+  within: Duration,
+) -> Exit {
   locked = store.lock(folder)
   facts = read_facts(folder, locked)
   facts.map.expect_collector(collector, "the command")
   expect_known_bookings(facts)
-  start = from else facts.now
-  if start < facts.now { fail error.other("--from is in the past") }
+  first = from else facts.now
+  if first < facts.now { fail error.other("--from is in the past") }
 
+  // If there's no slot to be had, judging the first one says why.
+  start = search.earliest_start(facts, collector, duration, first, first + within) else first
   slot = Slot { collector, window: Window { from: start, until: start + duration } }
   expect_acceptable(facts, slot)
   var recorded = take facts.ledger

@@ -118,6 +118,7 @@ data Wish {
   duration: Length,       // how long the slot is, such as 2h
   reason: Text,           // what it's for, for status to show
   from: time.Timestamp?,  // its earliest start, such as 2027-03-01T17:00:00+02:00, or else now
+  within: Leeway = 0s,    // how much later than that it may start
 }
 
 data Fault {
@@ -131,12 +132,16 @@ data Forecast {
 type Script = List<Text> where it.size > 0, "has to name a program"
 type Pids = List<Int> where it.size > 0, "has to name a process"
 type Length = Duration where it > 0s, "has to be longer than 0s"
+type Leeway = Duration where it >= 0s, "can't be negative"
 
 Options is cli.Cli { site as "SITE", command as "COMMAND" }
 Request is cli.Cli { duration as "--for DURATION" }
 
 Wish is cli.Cli {
-  duration as "--for DURATION", reason as "--reason TEXT", from as "--from TIME"
+  duration as "--for DURATION",
+  reason as "--reason TEXT",
+  from as "--from TIME",
+  within as "--within DURATION"
 }
 
 Fault is cli.Cli { reason as "--reason TEXT" }
@@ -148,7 +153,7 @@ fn perform(options: Options) -> Exit {
     :run(collector, script, request) => commands.run(folder, collector, request.duration, script)
     :ask(collector, request) => commands.ask(folder, collector, request.duration)
     :book(collector, wish) =>
-      commands.book(folder, collector, wish.duration, wish.reason, wish.from?.moment())
+      commands.book(folder, collector, wish.duration, wish.reason, wish.from?.moment(), wish.within)
     :cancel(number) => commands.cancel(folder, number)
     :check(collector) => commands.check(folder, collector)
     :down(collector, fault) => commands.mark_down(folder, collector, fault.reason)

@@ -814,6 +814,65 @@ test "a booking doesn't hold up a check, a report or a release" {
   })
 }
 
+test "a slot may start at the very end of the time given, and no later" {
+  with_site(() => {
+    expect tool("book a --for 2h --reason kernel --from 2099-03-01T10:00:00Z").exit_code == 0
+    command = "book b --for 1h --reason kernel --from 2099-03-01T10:00:00Z --within"
+    refusal = tool("{command} 7199s")
+    expect refusal.exit_code == 3 and refusal.stderr.contains("dark at 2099-03-01T10:00:00Z")
+    expect tool("{command} 2h").stdout == "2 2099-03-01T12:00:00Z 2099-03-01T13:00:00Z\n"
+  })
+}
+
+test "a search can reach the end of time" {
+  with_site(() => {
+    expect tool("book a --for 300000000h --reason forever").exit_code == 0 and is_booked(1)
+    expect tool("book {each("a", "b")} --for 1h --reason kernel --within 300000000h").exit_code == 3
+  })
+}
+
+test "the slots of an evening of load shedding are booked, refused, cancelled and listed" {
+  with_site(() => {
+    collectors = [1, 2, 3, 4][..].map(number => "\"jhb-{number}\": " + `{"check": ["true"]}`)
+    write_file(
+      "site/coverage.json",
+      `{"collectors": {`
+        + collectors.join(", ")
+        + `}, "substations": {`
+        + `"Orlando": {"required": 1, "collectors": ["jhb-1", "jhb-2", "jhb-3"]}, `
+        + `"Kelvin": {"required": 1, "collectors": ["jhb-1", "jhb-4"]}}}`,
+    )
+    write_file(
+      "site/power-cuts.json",
+      `{"jhb-4": [{"from": "2099-03-01T18:00:00+02:00", "until": "2099-03-01T20:30:00+02:00"}], `
+        + `"jhb-3": [{"from": "2099-03-01T22:00:00+02:00", "until": "2099-03-01T23:00:00+02:00"}]}`,
+    )
+
+    kernel = "book jhb-1 --for 2h --reason kernel --from 2099-03-01T17:00:00+02:00"
+    expect tool("{kernel} --within 12h")
+      == CommandResult { stdout: "1 2099-03-01T18:30:00Z 2099-03-01T20:30:00Z\n" }
+
+    firmware = "book jhb-2 --for 1h --reason firmware --from 2099-03-01T20:00:00+02:00"
+    early = tool(firmware)
+    expect early.exit_code == 3 and early.stdout == "" and early.stderr.contains("Orlando")
+    expect tool("{firmware} --within 6h")
+      == CommandResult { stdout: "2 2099-03-01T20:30:00Z 2099-03-01T21:30:00Z\n" }
+
+    certificates = "book jhb-1 --for 1h --reason certificates --from 2099-03-01T21:00:00+02:00"
+    expect tool("{certificates} --within 2h")
+      == CommandResult { stdout: "3 2099-03-01T21:00:00Z 2099-03-01T22:00:00Z\n" }
+    expect tool("cancel 2") == CommandResult {}
+
+    long = tool("run jhb-4 --for 30000d -- patch")
+    expect long.exit_code == 3 and long.stdout == "" and long.stderr.contains("Kelvin")
+    expect tool("status") == CommandResult {
+      stdout: "No collector is recorded as down.\n"
+        + "Booking 1: jhb-1 from 2099-03-01T18:30:00Z until 2099-03-01T20:30:00Z: kernel\n"
+        + "Booking 3: jhb-1 from 2099-03-01T21:00:00Z until 2099-03-01T22:00:00Z: certificates\n",
+    }
+  })
+}
+
 test "a site that has never had a booking keeps its record as it did before there were any" {
   with_site(() => {
     expect read_file("site/state/outages.json") == `{"outages":{},"last_revision":0}` + "\n"

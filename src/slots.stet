@@ -43,7 +43,7 @@ pub fn Facts.down_from(self, start: Moment) -> Set<Text> {
 }
 
 // The slots that count against this one: itself, and any of `beside` and the bookings that overlap.
-fn Facts.slots_during(self, slot: Slot, beside: Slot) -> List<Slot> {
+pub fn Facts.slots_during(self, slot: Slot, beside: Slot) -> List<Slot> {
   var slots: List<Slot> = [slot]
   if @overlap(beside.window, slot.window) { slots.push(beside) }
   for _, booking in @ledger.bookings {
@@ -56,7 +56,12 @@ fn Facts.slots_during(self, slot: Slot, beside: Slot) -> List<Slot> {
 // When each of the substation's collectors is away during the window, for a cut or for one of the
 // slots. A slot's collector stays away, since a started script counts as down until its check
 // passes.
-fn absences(substation: Substation, cuts: PowerCuts, slots: [Slot], window: Window) -> PowerCuts {
+pub fn absences(
+  substation: Substation,
+  cuts: PowerCuts,
+  slots: [Slot],
+  window: Window,
+) -> PowerCuts {
   var away: PowerCuts = Map()
   for name in substation.collectors { away[name] = absences_of(name, cuts, slots, window) }
   away

@@ -1,5 +1,6 @@
 // Compares the rule with a plain model of the ticket's words, which tries every tick of the clock.
 import ./ledger { Booking }
+import ./search
 
 // A tick is the shortest time there is, so no moment is left out.
 fn moment(tick: Int) -> Moment { Moment.epoch() + 1us * tick }
@@ -116,6 +117,25 @@ test "a booking is safe just if the model says so, even once it has begun" (mode
   for plan in booked {
     expect facts.shortages(plan.slot(), plan.slot()).is_empty()
       == model.is_safe(plan, booked, plan.name)
+  }
+}
+
+test "the search finds the first start that the model accepts" (
+  model: Model,
+  length: Length,
+  within: Tick,
+) {
+  facts = model.facts()
+  for name in Name.all {
+    starts = List.filled_by(30, tick => tick).filter(from => {
+      model.is_acceptable(Plan { name, from, until: from + length })
+    })
+
+    for first in model.now..18 {
+      last = first + within
+      expect search.earliest_start(facts, name.name, 1us * length, moment(first), moment(last))
+        == starts.first_where(from => first <= from <= last).map(from => moment(from))
+    }
   }
 }
 
