@@ -2,6 +2,7 @@
 //
 // Printing may block, so nothing is printed while the site is locked.
 import error
+import tasks
 import ./coverage { Window }
 import ./ledger { Booking, Cause, Ledger, Slot }
 import ./programs
@@ -118,13 +119,15 @@ pub fn init(folder: Path) -> Exit {
 // lock, so it can't keep the turn from other requests once the site is open to them.
 data Approval { locked: read Store, turn: Turn, proposed: Ledger }
 
-// Decides a request, and fails unless it can be granted.
+// Decides a request, and fails unless it can be granted. A booked one is judged without regard to
+// any bookings, and uses up its own.
 fn approve(
   folder: Path,
   locked: Store,
   collector: Str,
   duration: Duration,
   script: Str,
+  booking: Int?,
 ) -> Approval {
   // Nothing stricter than the request is judged, so a refusal is about this request.
   claim before expect_coverage(known, judged, asked, during) {
@@ -142,15 +145,37 @@ fn approve(
 
   facts = read_facts(folder, locked)
   facts.map.expect_collector(collector, "the command")
-  expect_known_bookings(facts)
   turn = take_turn(locked, collector)
   window = Window { from: facts.now, until: facts.now + duration }
-  expect_acceptable(facts, Slot { collector, window })
   var proposed = copy facts.ledger
   proposed.record(collector, :maintenance(script, window.until), facts.now)
-  expect_coverage(facts, proposed, collector, window)
+  if booking is some(number) {
+    booked = booked_window(facts.ledger, number, collector)
+    expect_coverage(facts, proposed, collector, window)
+    if window.from < booked.from or booked.until < window.until {
+      fail Refused { reasons: [report.describe_misfit(number, booked)] }
+    }
+
+    proposed.end_booking(number)
+  } else {
+    expect_known_bookings(facts)
+    expect_acceptable(facts, Slot { collector, window })
+  }
+
   Approval { locked, turn, proposed }
 }
+
+// The booking may be past its end.
+fn booked_window(recorded: Ledger, number: Int, collector: Str) -> Window {
+  booking = recorded.bookings.get(number) else fail no_booking(number)
+  if booking.slot.collector != collector {
+    fail error.other("booking {number} is for {booking.slot.collector}, and not {collector}")
+  }
+
+  booking.slot.window
+}
+
+fn no_booking(number: Int) -> error.Error { error.other("there's no current booking {number}") }
 
 pub fn ask(folder: Path, collector: Str, duration: Duration) -> Exit {
   claim if fails Refused(_) { approve failed Refused(_) }
@@ -159,7 +184,7 @@ pub fn ask(folder: Path, collector: Str, duration: Duration) -> Exit {
   claim never uses files except [files.read, store.lock, Store.take_turn, Store.is_taken]
 
   locked = store.lock(folder)
-  approval = approve(folder, locked, collector, duration, "")
+  approval = approve(folder, locked, collector, duration, "", none)
   _ = take approval
   _ = take locked
   tell("{collector} could be taken offline now, but nothing is reserved")
@@ -168,7 +193,7 @@ pub fn ask(folder: Path, collector: Str, duration: Duration) -> Exit {
 
 // Decides a request and records its outage under one hold of the lock, so that the next request
 // is judged with this collector down.
-fn grant(folder: Path, collector: Str, duration: Duration, script: Str) -> Turn {
+fn grant(folder: Path, collector: Str, duration: Duration, script: Str, booking: Int?) -> Turn {
   claim if succeeds { Store.save returned _ and result.collector == collector }
   claim store.lock.calls.size <= 1
 
@@ -200,19 +225,75 @@ fn grant(folder: Path, collector: Str, duration: Duration, script: Str) -> Turn 
   }
 
   locked = store.lock(folder)
-  approval = approve(folder, locked, collector, duration, script)
+  approval = approve(folder, locked, collector, duration, script, booking)
   locked.save(approval.proposed)
   take approval.turn
 }
 
-pub fn run(folder: Path, collector: Str, duration: Duration, script: [Text]) -> Exit {
-  claim if fails Refused(_) { approve failed Refused(_) }
+// How often a waiting run looks again. It has to start within five seconds of becoming able to.
+const retry_interval = 2s
+
+// Waits for the booking's slot, and then asks until it's granted. It holds no lock in between.
+fn grant_in_slot(
+  folder: Path,
+  collector: Str,
+  duration: Duration,
+  script: [Text],
+  number: Int,
+) -> Turn {
+  site.read_map(folder).expect_collector(collector, "the command")
+  slot = booked_window(store.lock(folder).load(), number, collector)
+  if slot.until <= Clock.now() { fail no_booking(number) }
+  if duration >= slot.until - slot.from {
+    fail error.other("--for has to be shorter than the slot of booking {number}")
+  }
+
+  last_start = slot.until - duration
+  var reasons = List<Text>()
+  loop {
+    now = Clock.now()
+    if now > last_start { break }
+    if now >= slot.from {
+      programs.expect_runnable(script)  // It may have gone during the wait.
+      {
+        return grant(folder, collector, duration, script[0], number)
+      } catch Refused(refused) {
+        reasons = refused.reasons
+      }
+    }
+
+    // It wakes on time for the slot's start, and just after its last chance.
+    next = if now < slot.from { slot.from } else { last_start + 1ms }
+    if tasks.sleep((next - Clock.now()).clamp(0s, retry_interval)) is not :woke {
+      fail error.other("the wait for booking {number} was interrupted")
+    }
+
+    // It may have been cancelled, or used by another run.
+    _ = booked_window(store.lock(folder).load(), number, collector)
+  }
+
+  reasons.push_unique(report.describe_misfit(number, slot))
+  fail Refused { reasons }
+}
+
+pub fn run(
+  folder: Path,
+  collector: Str,
+  duration: Duration,
+  script: [Text],
+  booking: Int?,
+) -> Exit {
+  claim if fails Refused(_) { booking is not none or approve failed Refused(_) }
 
   programs.expect_runnable(script)
 
   // Only the script's name is recorded, since its arguments may be secret.
   name = script[0]
-  turn = grant(folder, collector, duration, name)
+  turn = match booking {
+    some(number) => grant_in_slot(folder, collector, duration, script, number)
+    none => grant(folder, collector, duration, name, none)
+  }
+
   tell("granted: {collector} counts as down until it passes its check")
   :failed(how) = programs.run_script(script, turn) else return check_health(folder, turn)
 
@@ -254,7 +335,7 @@ pub fn cancel(folder: Path, number: Int) -> Exit {
   locked = store.lock(folder)
   var recorded = locked.load()
   if not (recorded.bookings.get(number) is some(booking) and booking.is_current(Clock.now())) {
-    fail error.other("there's no current booking {number}")
+    fail no_booking(number)
   }
 
   recorded.end_booking(number)

@@ -18,8 +18,11 @@ claim before programs.run_script(script, turn) {
     and options.command is :run(collector, words, request)
     and words == script
     and collector == turn.collector
-    and any commands.grant(folder, granted, duration, _) returned _ {
-      folder == options.site.path() and granted == collector and duration == request.duration
+    and any commands.grant(folder, granted, duration, _, booking) returned _ {
+      folder == options.site.path()
+        and granted == collector
+        and duration == request.duration
+        and booking == request.booking
     }
 }
 
@@ -100,7 +103,7 @@ data Options {
 }
 
 type Command =
-  | run(collector: Text, script: Script, Request)  // run a script that takes a collector offline
+  | run(collector: Text, script: Script, RunRequest)  // run a script that takes a collector offline
   | ask(collector: Text, Request)  // say whether a collector could be taken offline now
   | book(collector: Text, Wish)  // book a slot in which to run a script
   | cancel(number: Int)  // end a booking
@@ -112,6 +115,11 @@ type Command =
 
 data Request {
   duration: Length,  // how long the script and the health check may take, such as 45m
+}
+
+data RunRequest {
+  duration: Length,  // how long the script and the health check may take, such as 45m
+  booking: Int?,     // wait for this booking's slot, and run in it
 }
 
 data Wish {
@@ -137,6 +145,8 @@ type Leeway = Duration where it >= 0s, "can't be negative"
 Options is cli.Cli { site as "SITE", command as "COMMAND" }
 Request is cli.Cli { duration as "--for DURATION" }
 
+RunRequest is cli.Cli { duration as "--for DURATION", booking as "--booking NUMBER" }
+
 Wish is cli.Cli {
   duration as "--for DURATION",
   reason as "--reason TEXT",
@@ -150,7 +160,8 @@ Forecast is cli.Cli { ahead as "--ahead DURATION" }
 fn perform(options: Options) -> Exit {
   folder = options.site.path()
   match options.command {
-    :run(collector, script, request) => commands.run(folder, collector, request.duration, script)
+    :run(collector, script, request) =>
+      commands.run(folder, collector, request.duration, script, request.booking)
     :ask(collector, request) => commands.ask(folder, collector, request.duration)
     :book(collector, wish) =>
       commands.book(folder, collector, wish.duration, wish.reason, wish.from?.moment(), wish.within)

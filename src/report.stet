@@ -84,6 +84,10 @@ pub fn describe_obstacle(obstacle: Obstacle, slot: Slot, facts: Facts) -> Text {
   }
 }
 
+pub fn describe_misfit(number: Int, slot: Window) -> Text {
+  "--for doesn't fit in the rest of booking {number}, which is {describe_window(slot)}"
+}
+
 pub fn describe_booking(number: Int, booking: Booking) -> Text {
   Booking { slot, reason } = booking
   "Booking {number}: {slot.collector} {describe_window(slot.window)}: {reason}"
