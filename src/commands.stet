@@ -50,7 +50,7 @@ fn read_facts(folder: Path, locked: Store) -> Facts {
 
   var running = Set<Text>()
   for name, outage in recorded.outages {
-    if outage.cause is :maintenance(_, _) and locked.is_taken(name) { running.add(name) }
+    if outage.granted_until() is not none and locked.is_taken(name) { running.add(name) }
   }
 
   Facts { map, cuts, ledger: recorded, running, now: Clock.now() }
@@ -368,8 +368,13 @@ pub fn check(folder: Path, collector: Str) -> Exit {
 
   // A script that's still on record has died. Unless that's saved, this turn would look like its.
   var recorded = locked.load()
-  if recorded.outages.get(collector)?.cause is some(:maintenance(script, _)) {
-    recorded.record(collector, :script_failed(script, report.died), Clock.now())
+  if recorded.outages.get(collector) is some(outage) and outage.granted_until() is not none {
+    cause: Cause = match outage.cause {
+      :maintenance(script, _) => :script_failed(script, report.died)
+      else => outage.cause
+    }
+
+    recorded.record(collector, cause, Clock.now())
     locked.save(recorded)
   }
 
@@ -433,7 +438,10 @@ spec fn has_recorded(collector: Str) -> Bool {
 fn record(folder: Path, collector: Str, take cause: Cause) {
   locked = store.lock(folder)
   var outages = locked.load()
-  outages.record(collector, cause, Clock.now())
+
+  // Any other cause is only recorded once the script has ended.
+  due = if cause is :reported(_) { outages.outages.get(collector)?.granted_until() } else { none }
+  outages.record(collector, cause, Clock.now(), due)
   locked.save(outages)
 }
 

@@ -12,8 +12,14 @@ pub type Cause =
   | check_failed(how: Text)
   | reported(reason: Text)
 
-// An outage gets a new `revision` whenever it's recorded again.
-pub data Outage { revision: Int, since: Moment, cause: Cause }
+// An outage gets a new `revision` whenever it's recorded again. If a fault is reported during
+// maintenance, that becomes the cause, and `script_due` keeps the end of the script's time.
+pub data Outage { revision: Int, since: Moment, cause: Cause, script_due: Moment? = none }
+
+// The end of the time that a script was granted, unless it's known to have ended.
+pub fn Outage.granted_until(self) -> Moment? {
+  if @cause is :maintenance(_, due) { due } else { @script_due }
+}
 
 pub data Slot { collector: Text, window: Window }
 pub data Booking { slot: Slot, reason: Text }
@@ -57,7 +63,13 @@ pub fn Ledger.can_record(self) -> Bool {
 }
 
 // Lists the collector as down. If it's down already, only the cause and the revision change.
-pub fn Ledger.record(edit self, collector: Str, take cause: Cause, now: Moment) {
+pub fn Ledger.record(
+  edit self,
+  collector: Str,
+  take cause: Cause,
+  now: Moment,
+  script_due: Moment? = none,
+) {
   claim every name: Text {
     @outages.has(name) == ((old @outages).has(name) or name == collector)
   }
@@ -67,7 +79,7 @@ pub fn Ledger.record(edit self, collector: Str, take cause: Cause, now: Moment) 
 
   since = @outages.get(collector)?.since else now
   @last_revision += 1
-  @outages[collector] = Outage { revision: @last_revision, since, cause }
+  @outages[collector] = Outage { revision: @last_revision, since, cause, script_due }
 }
 
 pub fn Ledger.revision(self, collector: Str) -> Int? { @outages.get(collector)?.revision }

@@ -736,6 +736,24 @@ test "a script's collector counts as back when it's due, unless it has died or i
   })
 }
 
+test "a fault that's reported during a script outlasts its time, which still can't be booked" {
+  with_site(() => {
+    patching = start_command("site run a --for 1h -- patch")
+    wait(1m)
+    for reason in ["smoke", "fire"] { expect tool("down a --reason {reason}").exit_code == 0 }
+    expect book("a", 30m, "1m").stderr.contains("a has a script running")
+    expect book("b", 2h, "1m").stderr.contains("a is down")
+
+    // A dead script's time is free, even while a check has the collector's turn.
+    patching.signal(:kill)
+    wait(1m)
+    Exec.register("probe", Script { steps: [:sleep(10s)] })
+    _ = start_command("site check a")
+    wait(5s)
+    expect book("a", 30m, "1m").exit_code == 0 and tool("status").stdout.contains("reported: fire")
+  })
+}
+
 test "a booked collector that leaves the map is an error until its booking has ended" {
   with_site(() => {
     expect book("a", 1h, "1h").exit_code == 0

@@ -23,7 +23,7 @@ pub fn earliest_start(
 ) -> Moment? {
   wanted = Window { from: first, until: last + tick }
   var ruled_out = List<Starts>()
-  if facts.due_back(collector) is some(due) { ruled_out.push(Starts { from: first, until: due }) }
+  if facts.busy_until(collector) is some(due) { ruled_out.push(Starts { from: first, until: due }) }
 
   substations = facts.map.substations.values().filter(one => one.collectors.has(collector))
   for substation in substations {

@@ -26,10 +26,19 @@ pub fn Facts.overlap(self, first: Window, second: Window) -> Bool {
   max(max(first.from, second.from), @now) < min(first.until, second.until)
 }
 
+// The end of the time granted to a script that's still running on this collector.
+pub fn Facts.busy_until(self, collector: Str) -> Moment? {
+  due = try (try @ledger.outages.get(collector)).granted_until()
+  if @running.has(collector) and @now < due { due } else { none }
+}
+
 // When this collector's outage should end, if it's that of a script that is running on time.
 pub fn Facts.due_back(self, collector: Str) -> Moment? {
-  :maintenance(_, due) = (try @ledger.outages.get(collector)).cause else return none
-  if @running.has(collector) and @now < due { due } else { none }
+  if (try @ledger.outages.get(collector)).cause is :maintenance(_, _) {
+    @busy_until(collector)
+  } else {
+    none
+  }
 }
 
 // The recorded outages that count against a slot with this start.
@@ -106,7 +115,7 @@ pub fn Facts.shortages(self, slot: Slot, beside: Slot) -> List<Shortage> {
 // A slot is acceptable if it has none.
 pub fn Facts.obstacles(self, slot: Slot) -> List<Obstacle> {
   var obstacles = @shortages(slot, slot).map(shortage => Obstacle.shortage(shortage))
-  if @due_back(slot.collector) is some(due) and slot.window.from < due {
+  if @busy_until(slot.collector) is some(due) and slot.window.from < due {
     obstacles.push(:own_script(due))
   }
 

@@ -9,7 +9,13 @@ type Name = a | b | c | d
 type Tick = Int where 0 <= it <= 12
 type Length = Int where 1 <= it <= 5
 type Spare = Int where 1 <= it <= 2
-type State = faulty | script_died(due: Tick) | script_runs(due: Tick)
+
+type State =
+  | faulty
+  | script_died(due: Tick)
+  | script_runs(due: Tick)
+  | faulty_as_script_runs(due: Tick)
+
 data Span { name: Name, from: Tick, length: Length }
 type Spans = List<Span> where it.size <= 4
 type Outages = List<(Name, State)> where it.size <= 2
@@ -68,7 +74,8 @@ fn Model.is_acceptable(self, plan: Plan) -> Bool {
   @is_safe(plan, booked, plan.name)
     and overlapping.all(other => @is_safe(other, booked + [plan], plan.name))
     and not overlapping.any(other => other.name == plan.name)
-    and not (@state(plan.name) is some(:script_runs(due)) and max(plan.from, @now) < due)
+    and not (@state(plan.name) is some(:script_runs(due) | :faulty_as_script_runs(due))
+      and max(plan.from, @now) < due)
 }
 
 fn Model.facts(self) -> Facts {
@@ -90,9 +97,11 @@ fn Model.facts(self) -> Facts {
 
   for name in Name.all {
     state = @state(name) else continue
-    if state is :script_runs(_) { running.add(name.name) }
+    if state is :script_runs(_) | :faulty_as_script_runs(_) { running.add(name.name) }
     match state {
       :faulty => ledger.record(name.name, :reported("fire"), moment(0))
+      :faulty_as_script_runs(due) =>
+        ledger.record(name.name, :reported("fire"), moment(0), moment(due))
       :script_died(due) | :script_runs(due) =>
         ledger.record(name.name, :maintenance("patch", moment(due)), moment(0))
     }
