@@ -108,8 +108,13 @@ fn refusal(collector: Str, busy: Busy) -> Refused {
 pub fn init(folder: Path) -> Exit {
   map = site.read_map(folder)
   _ = site.read_power_cuts(folder, map)
-  if not store.create(folder, map.collectors.keys()).outages.is_empty() {
+  created = store.create(folder, map.collectors.keys())
+  if not created.outages.is_empty() {
     tell("this site's record was lost, so each collector counts as down until it passes its check")
+  }
+
+  if created.last_booking > 0 {
+    tell("any bookings were lost with it, and have to be made again")
   }
 
   :ok
@@ -324,6 +329,7 @@ pub fn book(
   expect_acceptable(facts, slot)
   var recorded = take facts.ledger
   number = recorded.book(Booking { slot, reason }, facts.now)
+  locked.record_number(number)
   locked.save(recorded)
   _ = take locked
   report.print("{number} {report.format_time(start)} {report.format_time(slot.window.until)}")

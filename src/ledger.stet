@@ -40,7 +40,9 @@ pub Ledger is Json {
   omits_defaults = true
 }
 
-pub fn Ledger.new() -> Ledger { Ledger { outages: Map(), last_revision: 0 } }
+pub fn Ledger.new(last_booking: Int = 0) -> Ledger {
+  Ledger { outages: Map(), last_revision: 0, last_booking }
+}
 
 // Each outage is as it was in the earlier ledger, or has a revision that no earlier one had.
 pub spec fn Ledger.follows(self, earlier: Ledger) -> Bool {

@@ -719,6 +719,17 @@ test "a booking lasts until it's cancelled or past its end, and its number isn't
   })
 }
 
+test "a booking's number isn't used again after the record is lost" {
+  with_site(() => {
+    for hour in 1..=10 { expect book("a", 1h * hour, "1h").exit_code == 0 }
+    power_loss()
+    remove_file("site/state/outages.json")
+    expect tool("init").stderr.contains("bookings were lost") and not is_booked(10)
+    expect book("a", 1h, "1h").exit_code == 3 and tool("check b").exit_code == 0
+    expect book("a", 1h, "1h").stdout.starts_with("11 ")
+  })
+}
+
 test "a script's collector counts as back when it's due, unless it has died or is overdue" {
   with_site(() => {
     patching = start_command("site run a --for 5m -- patch")

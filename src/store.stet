@@ -46,7 +46,7 @@ pub fn create(site: Path, collectors: [Text]) -> Ledger {
   store = lock(site)
   if store.has_ledger() { fail error.other("{store.ledger_path()} already exists") }
 
-  var ledger = Ledger.new()
+  var ledger = Ledger.new(store.last_number())
   if not io.list_names(store.folder).is_empty() {
     now = Clock.now()
     for name in collectors {
@@ -56,6 +56,18 @@ pub fn create(site: Path, collectors: [Text]) -> Ledger {
 
   store.save(ledger)
   ledger
+}
+
+// Each booking's number has an empty folder here, so that it isn't used again if the ledger is
+// lost.
+fn Store.numbers_folder(self) -> Path { "{@folder}/booking-numbers" }
+
+// Call this before the booking is saved.
+pub fn Store.record_number(self, number: Int) { io.make_folders("{@numbers_folder()}/{number}") }
+
+fn Store.last_number(self) -> Int {
+  names = io.list_names(@numbers_folder()) catch io.Error { reason: :missing, .. } { return 0 }
+  names.filter_map(name => name.to_int()).max() else 0
 }
 
 fn Store.ledger_path(self) -> Path { "{@folder}/outages.json" }
