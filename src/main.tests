@@ -5,6 +5,7 @@ import io
 import json
 import sim
 import tasks
+import time
 import unix
 import server/scenarios {
   CommandResult, HostProcess, check_all_or_nothing, check_concurrent, move_clock, power_loss,
@@ -1030,7 +1031,118 @@ test "a site that has never had a booking keeps its record as it did before ther
   })
 }
 
+test "of two commands that want the same time, exactly one gets it" {
+  run_as_written()  // The tests below try faults in the same commands.
+  with_site(() => {
+    booking = "book a --for 1h --reason kernel"
+    (first, second) = each(
+      (booking, "book b --for 1h --reason kernel"),
+      (booking, "run b --for 1h -- fail"),
+      ("run b --for 1h -- fail", booking),
+    )
+
+    operation = each(1..=90)
+    (paused, other) =
+      sim.pause_at_file_operation(operation, pause, () => tool(first), _ => tool(second))
+    if operation == 90 { expect other is none }
+    if other is some(outcome) {
+      codes = [paused.exit_code, outcome.exit_code].sorted()
+      expect codes == if is_booked(1) { [0, 3] } else { [1, 3] }
+      expect not is_booked(2) and is_booked(1) != is_down("b")
+    }
+  })
+}
+
+test "a booking goes to exactly one of a run and another run or a cancel" {
+  run_as_written()
+  with_site(() => {
+    expect tool("book a --for 1h --reason kernel").exit_code == 0
+    run = "run a --for 15m --booking 1 -- fail"
+    (first, second) = each((run, run), (run, "cancel 1"), ("cancel 1", run))
+    operation = each(1..=90)
+    (paused, other) =
+      sim.pause_at_file_operation(operation, pause, () => tool(first), _ => tool(second))
+    if operation == 90 { expect other is none }
+    if other is some(outcome) {
+      // The winner is a run whose script fails, or else the cancel.
+      expect [paused.exit_code, outcome.exit_code].sorted() == [Exec.calls.size, 2]
+      expect Exec.calls.size <= 1 and not is_booked(1)
+    }
+  })
+}
+
+test "whatever fails, a booking that was printed is kept, and its number isn't used again" {
+  with_site(() => {
+    outcome = simulate(() => tool("book a --for 24h --reason kernel"))
+    power_loss()
+    if outcome.stdout != "" { expect is_booked(1) }
+    expected = if is_booked(1) { "2 " } else { "1 " }
+    expect book("a", 48h, "1h").stdout.starts_with(expected)
+  })
+}
+
+test "whatever fails, a booking either stays or becomes an outage, and starts at most one script" {
+  with_site(() => {
+    expect tool("book a --for 24h --reason kernel").exit_code == 0
+    _ = simulate(() => tool("run a --for 1h --booking 1 -- fail"))
+    power_loss()
+    is_unused = is_booked(1)
+    expect is_unused != is_down("a")
+    expect tool("run a --for 1h --booking 1 -- fail").exit_code == if is_unused { 1 } else { 2 }
+    expect Exec.calls.size <= 1
+  })
+}
+
 type Name = a | b | c | d
+
+// Times are in tens of seconds. A team that books may start its run `late` in its slot.
+type Tens = Int where 0 <= it <= 3
+data Team { name: Name, arrives: Tens, works: Tens, books: Bool, from: Tens, late: Tens }
+
+// Returns the exit code of its booked run, which has too little time to spare for a second try.
+fn Team.act(self) -> Int? {
+  wait(10s * @arrives)
+  seconds = 10 * @works + 5
+  run = "run {@name} --for {seconds}s"
+  if not @books {
+    expect tool("{run} -- work{@works}").exit_code is 0 | 3
+    return none
+  }
+
+  slot = "--for {seconds + 10 * @late + 1}s --from {Clock.now() + 10s * @from + 1s} --within 1h"
+  booked = tool("book {@name} --reason kernel {slot}").stdout.words().map(word => copy word)
+  [number, start, _] = booked else panic("there's always a slot within the hour")
+  if @late > 0 {
+    wait((time.parse(start) else panic("it's a time")) + 10s * @late - Clock.now())
+  }
+
+  tool("{run} --booking {number} -- work{@works}").exit_code
+}
+
+test "if scripts keep to their time, no booked run is refused, whatever other teams ask for" (
+  teams: [Team; 5],
+  cuts: [(Name, Tens); 2],
+) {
+  run_as_written()
+  with_site(() => {
+    edit_map(`"required": 2`, `"required": 1`)
+    var schedule: coverage.PowerCuts = Map()
+    for (name, tens) in cuts {
+      from = Clock.now() + 20s * tens
+      schedule.get_or_insert(name.name, []).push(coverage.Window { from, until: from + 20s })
+    }
+
+    write_file("site/power-cuts.json", json.encode(schedule))
+    for tens in 0..=3 {
+      Exec.register("work{tens}", Script { steps: [:sleep(10s * tens + 4s)] })
+    }
+
+    for code in tasks.map_index(teams.size, index => teams[index].act()) {
+      expect code is none | some(0)
+    }
+  })
+}
+
 type Hours = Int where 1 <= it <= 3
 type Outcome = works | dies | breaks_collector
 

@@ -38,3 +38,24 @@ for _ in 1 2 3 4 5; do
   race 3h 1
   [ "$(grep -c "Soweto short at $from" log)" = 19 ] || { cat log; exit 1; }
 done
+
+# Twenty teams book at once. Each gets its own number, and they share seven slots in threes.
+echo '{}' > site/power-cuts.json
+rm -rf site/state
+"$PROGRAM" site init
+for number in $(seq 20); do
+  "$PROGRAM" site book "c$number" --for 1h --reason race --from 2099-03-01T00:00:00Z --within 6h >> booked &
+done
+wait
+[ "$(cut -d' ' -f1 booked | sort -n)" = "$(seq 20)" ] || { cat booked; exit 1; }
+[ "$(cut -d' ' -f2 booked | sort | uniq -c | awk '{print $1}' | paste -sd' ')" = "3 3 3 3 3 3 2" ] ||
+  { cat booked; exit 1; }
+
+# Twenty runs wait for one booking. One starts its script, and the others find the booking gone.
+rm ran
+"$PROGRAM" site book c21 --for 1h --reason race --from "$(date -u -d '3 seconds' +%FT%TZ)" > booked
+for _ in $(seq 20); do
+  ("$PROGRAM" site run c21 --for 30m --booking 21 -- echo ran >> ran 2>> log || echo $? >> codes) &
+done
+wait
+[ "$(cat ran) $(grep -cx 2 codes)" = "ran 19" ] || { cat log; exit 1; }
