@@ -67,6 +67,9 @@ fn expect_known_bookings(facts: Facts) {
 }
 
 fn expect_acceptable(facts: Facts, slot: Slot) {
+  claim if succeeds { slots.is_acceptable(facts, slot) }
+  claim if fails { not slots.is_acceptable(facts, slot) }
+
   obstacles = facts.obstacles(slot)
   if obstacles.is_empty() { return }
 
@@ -75,17 +78,16 @@ fn expect_acceptable(facts: Facts, slot: Slot) {
   }
 }
 
-// Fails unless the collector's substations keep enough coverage, with the ledger as proposed.
-fn expect_coverage(facts: Facts, proposed: Ledger, collector: Str, window: Window) {
+// Fails unless the collector's substations keep enough coverage, with these collectors down.
+fn expect_coverage(facts: Facts, down: Set<Text>, collector: Str, window: Window) {
   claim if succeeds {
-    coverage.is_safe(collector, facts.map.substations, proposed.down(), facts.cuts, window)
+    coverage.is_safe(collector, facts.map.substations, down, facts.cuts, window)
   }
 
   claim if fails Refused(_) {
-    not coverage.is_safe(collector, facts.map.substations, proposed.down(), facts.cuts, window)
+    not coverage.is_safe(collector, facts.map.substations, down, facts.cuts, window)
   }
 
-  down = proposed.down()
   shortages = coverage.shortages_around(collector, facts.map.substations, down, facts.cuts, window)
   if shortages.is_empty() { return }
 
@@ -140,12 +142,24 @@ fn approve(
       and asked == collector
       and during.from == known.now
       and during.until == known.now + duration
-      and every name, _ in judged.outages { name == collector or known.ledger.outages.has(name) }
+      and every name in judged { name == collector or known.ledger.outages.has(name) }
+  }
+
+  claim before expect_acceptable(known, slot) {
+    (last read_facts(from, _) returned read and from == folder and identical(read, known))
+      and booking is none
+      and is_slot(slot, collector, known.now, duration)
   }
 
   // There's no other reason to refuse it.
   claim if fails Refused(_) {
-    expect_coverage failed Refused(_) or Store.take_turn failed Busy(_)
+    expect_coverage failed Refused(_)
+      or Store.take_turn failed Busy(_)
+      or expect_acceptable failed Refused(_)
+      or (booking is not none
+        and last booked_window returned booked
+        and last read_facts returned facts
+        and (facts.now < booked.from or booked.until < facts.now + duration))
   }
 
   facts = read_facts(folder, locked)
@@ -154,9 +168,10 @@ fn approve(
   window = Window { from: facts.now, until: facts.now + duration }
   var proposed = copy facts.ledger
   proposed.record(collector, :maintenance(script, window.until), facts.now)
+  down = proposed.down()
   if booking is some(number) {
     booked = booked_window(facts.ledger, number, collector)
-    expect_coverage(facts, proposed, collector, window)
+    expect_coverage(facts, down, collector, window)
     if window.from < booked.from or booked.until < window.until {
       fail Refused { reasons: [report.describe_misfit(number, booked)] }
     }
@@ -165,9 +180,18 @@ fn approve(
   } else {
     expect_known_bookings(facts)
     expect_acceptable(facts, Slot { collector, window })
+
+    // That includes the coverage rule.
+    proof slots.safe_slot_has_coverage(facts, Slot { collector, window }, down, window)
   }
 
   Approval { locked, turn, proposed }
+}
+
+spec fn is_slot(slot: Slot, collector: Str, start: Moment, duration: Duration) -> Bool {
+  slot.collector == collector
+    and slot.window.from == start
+    and slot.window.until == start + duration
 }
 
 // The booking may be past its end.
@@ -229,6 +253,21 @@ fn grant(folder: Path, collector: Str, duration: Duration, script: Str, booking:
       })
   }
 
+  // It's inside its own collector's booking, which that same save uses up, or else it's acceptable.
+  claim before Store.save(_, saved) {
+    last read_facts returned facts and match booking {
+      some(number) => facts.ledger.bookings.get(number) is some(used)
+        and used.slot.collector == collector
+        and used.slot.window.from <= facts.now
+        and facts.now + duration <= used.slot.window.until
+        and not saved.bookings.has(number)
+      none => slots.is_acceptable(facts, Slot {
+        collector,
+        window: Window { from: facts.now, until: facts.now + duration },
+      })
+    }
+  }
+
   locked = store.lock(folder)
   approval = approve(folder, locked, collector, duration, script, booking)
   locked.save(approval.proposed)
@@ -246,6 +285,13 @@ fn grant_in_slot(
   script: [Text],
   number: Int,
 ) -> Turn {
+  // It only gives up once it no longer fits.
+  claim if fails Refused(_) {
+    any booked_window returned booked {
+      last Clock.now returned now and now > booked.until - duration
+    }
+  }
+
   site.read_map(folder).expect_collector(collector, "the command")
   slot = booked_window(store.lock(folder).load(), number, collector)
   if slot.until <= Clock.now() { fail no_booking(number) }
@@ -288,7 +334,7 @@ pub fn run(
   script: [Text],
   booking: Int?,
 ) -> Exit {
-  claim if fails Refused(_) { booking is not none or approve failed Refused(_) }
+  claim if fails Refused(_) { approve failed Refused(_) or grant_in_slot failed Refused(_) }
 
   programs.expect_runnable(script)
 
@@ -316,6 +362,25 @@ pub fn book(
   from: Moment?,
   within: Duration,
 ) -> Exit {
+  require within >= 0s
+  claim if succeeds { Store.save returned _ }
+
+  // The one new booking is what was asked for, and is acceptable by facts that were read under the
+  // same hold of this site's lock.
+  claim before Store.save(saving, saved) {
+    last read_facts(read_from, reading) returned facts
+      and read_from == folder
+      and reading.is_same_hold(saving)
+      and saved.bookings.get(facts.ledger.last_booking + 1) is some(added)
+      and (every number, _ in saved.bookings { number <= facts.ledger.last_booking + 1 })
+      and is_slot(added.slot, collector, added.slot.window.from, duration)
+      and facts.now
+        <= (from else facts.now)
+        <= added.slot.window.from
+        <= (from else facts.now) + within
+      and slots.is_acceptable(facts, added.slot)
+  }
+
   locked = store.lock(folder)
   facts = read_facts(folder, locked)
   facts.map.expect_collector(collector, "the command")
@@ -338,6 +403,10 @@ pub fn book(
 
 // It doesn't read the map, which the booking's collector may have left.
 pub fn cancel(folder: Path, number: Int) -> Exit {
+  claim if succeeds {
+    last Store.save(_, saved) returned _ and not saved.bookings.has(number)
+  }
+
   locked = store.lock(folder)
   var recorded = locked.load()
   if not (recorded.bookings.get(number) is some(booking) and booking.is_current(Clock.now())) {

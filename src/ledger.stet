@@ -45,10 +45,16 @@ pub fn Ledger.new(last_booking: Int = 0) -> Ledger {
 }
 
 // Each outage is as it was in the earlier ledger, or has a revision that no earlier one had.
+// The same goes for each booking and its number, so one that has ended never comes back.
 pub spec fn Ledger.follows(self, earlier: Ledger) -> Bool {
-  @last_revision >= earlier.last_revision and every name, outage in @outages {
-    earlier.outages.get(name) == outage or outage.revision > earlier.last_revision
-  }
+  @last_revision >= earlier.last_revision
+    and (every name, outage in @outages {
+      earlier.outages.get(name) == outage or outage.revision > earlier.last_revision
+    })
+    and @last_booking >= earlier.last_booking
+    and every number, booking in @bookings {
+      earlier.bookings.get(number) == booking or number > earlier.last_booking
+    }
 }
 
 pub fn Ledger.down(self) -> Set<Text> {
@@ -77,7 +83,7 @@ pub fn Ledger.record(
   }
 
   claim @outages.has(collector) and @outages[collector].revision > old @last_revision
-  claim @follows(old self)
+  claim @follows(old self) and identical(@bookings, old @bookings)
 
   since = @outages.get(collector)?.since else now
   @last_revision += 1
@@ -89,7 +95,7 @@ pub fn Ledger.revision(self, collector: Str) -> Int? { @outages.get(collector)?.
 // Ends an outage after a check has passed. `checked` is its revision from before the check began.
 // If a fault has been reported since, the check may have missed it, so this returns false.
 pub fn Ledger.restore(edit self, collector: Str, checked: Int?) -> Bool {
-  claim @follows(old self)
+  claim @follows(old self) and identical(@bookings, old @bookings)
   claim result == ((old @outages).get(collector)?.revision == checked)
   claim every name: Text {
     @outages.has(name) == ((old @outages).has(name) and not (result and name == collector))
@@ -102,6 +108,13 @@ pub fn Ledger.restore(edit self, collector: Str, checked: Int?) -> Bool {
 
 // Returns the booking's number. Bookings that are past their end are dropped.
 pub fn Ledger.book(edit self, take booking: Booking, now: Moment) -> Int {
+  claim @follows(old self) and identical(@outages, old @outages)
+  claim result == old @last_booking + 1 and @bookings.get(result) == old booking
+  claim every number, _ in @bookings { number == result or (old @bookings).has(number) }
+  claim every number, earlier in old @bookings {
+    @bookings.get(number) == earlier or earlier.slot.window.until <= now
+  }
+
   @bookings.retain((_, earlier) => earlier.is_current(now))
   @last_booking += 1
   @bookings[@last_booking] = booking

@@ -7,6 +7,7 @@ import exec
 import io
 import time
 import ./commands { Exit }
+import ./ledger
 import ./programs
 import ./report { tell }
 import ./site
@@ -72,7 +73,31 @@ claim before Store.save(_, saved) {
     })
 }
 
+// No command drops a booking, unless its command line cancels or uses it, or it's past its end.
+claim before Store.save(_, saved) {
+  (last Store.has_ledger returned false)
+    or (last Store.load returned loaded and every number, booking in loaded.bookings {
+      saved.bookings.get(number) == booking
+        or is_asked_to_end(number)
+        or any Clock.now returned now { booking.slot.window.until <= now }
+    })
+}
+
+spec fn is_asked_to_end(number: Int) -> Bool {
+  last cli.read<Options> returned options and match options.command {
+    :cancel(cancelled) => cancelled == number
+    :run(_, _, request) => request.booking == number
+    else => false
+  }
+}
+
+claim never uses ledger.Ledger.book except [commands.book]
+
+// A run starts one script at most, so a booking does.
+claim before programs.run_script { programs.run_script never called }
+
 // No revision is used twice, so a check can tell that a fault has been reported since it began.
+// Nor is a booking's number.
 claim before Store.save(_, saved) {
   (last Store.has_ledger returned false)
     or (last Store.load returned loaded and saved.follows(loaded))

@@ -21,6 +21,8 @@ pub fn earliest_start(
   first: Moment,
   last: Moment,
 ) -> Moment? {
+  claim if result is some(start) { first <= start <= last }
+
   wanted = Window { from: first, until: last + tick }
   var ruled_out = List<Starts>()
   if facts.busy_until(collector) is some(due) { ruled_out.push(Starts { from: first, until: due }) }
