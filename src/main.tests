@@ -1152,26 +1152,64 @@ type Step =
   | check(Name, is_healthy: Bool)
   | down(Name)
   | cut(Name, in_hour: Hours)
+  | book(Name, in_hours: Hours, Hours)
+  | cancel(number: Hours)
+  | run_booked
   | hour_passes
   | reboot
   | record_is_lost
 
 type Steps = List<Step> where it.size <= 12
 
-// Commands run on the hour, and a cut is the second half of an hour, which `cuts` numbers.
-data Model { down: List<Name> = [], cuts: List<(Name, Int)> = [], hour: Int = 0 }
+data Hold { name: Name, from: Int, until: Int }
 
-fn Model.allows(self, asked: Name, hours: Int) -> Bool {
-  for hour in @hour..@hour + hours {
+// Commands run in an hour's first minute, and a cut is the second half of an hour, which `cuts`
+// numbers. A request stops a minute short of its hours, so it doesn't reach the next booking.
+data Model {
+  down: List<Name> = [],
+  cuts: List<(Name, Int)> = [],
+  bookings: Map<Int, Hold> = Map(),
+  last_number: Int = 0,
+  hour: Int = 0,
+}
+
+// Whether the substations that it shares with another collector hold up beside these bookings.
+fn Model.is_safe(self, slot: Hold, booked: [Hold], shared_with: Name) -> Bool {
+  both = [slot.name, shared_with]
+  for hour in max(slot.from, @hour)..slot.until {
     working = Name.all.filter(name => {
-      name != asked and not @down.has(name) and not @cuts.has((name, hour))
+      name != slot.name
+        and not @down.has(name)
+        and not @cuts.has((name, hour))
+        and not booked.any(
+          other => other.name == name and @overlap(other, slot) and other.from <= hour
+        )
     })
 
-    if asked is :a | :b and not working.any(name => name is :a | :b) { return false }
-    if asked != :a and working.count(name => name != :a) < 2 { return false }
+    if both.all(name => name is :a | :b) and not working.any(name => name is :a | :b) {
+      return false
+    }
+
+    if not both.has(:a) and working.count(name => name != :a) < 2 { return false }
   }
 
   true
+}
+
+fn Model.overlap(self, first: Hold, second: Hold) -> Bool {
+  max(@hour, max(first.from, second.from)) < min(first.until, second.until)
+}
+
+fn Model.accepts(self, slot: Hold) -> Bool {
+  booked = @bookings.values()
+  @is_safe(slot, booked, slot.name) and booked.all(other => {
+    not @overlap(other, slot)
+      or (other.name != slot.name and @is_safe(other, booked + [slot], slot.name))
+  })
+}
+
+fn Model.allows(self, name: Name, hours: Int) -> Bool {
+  @accepts(Hold { name, from: @hour, until: @hour + hours })
 }
 
 fn Model.set_down(edit self, name: Name, is_down: Bool) {
@@ -1200,7 +1238,7 @@ test "any series of commands agrees with a plain model" (steps: Steps) {
           Exec.register("probe", Script { code: if outcome is :breaks_collector { 1 } else { 0 } })
           script = if outcome is :dies { "fail" } else { "quick" }
           earlier_calls = Exec.calls.size
-          code = tool("run {name} --for {hours}h -- {script}").exit_code
+          code = tool("run {name} --for {60 * hours - 1}m -- {script}").exit_code
           if model.allows(name, hours) {
             expect code == match outcome {
               :works => 0
@@ -1214,7 +1252,7 @@ test "any series of commands agrees with a plain model" (steps: Steps) {
           }
         }
         :ask(name, hours) => {
-          expect tool("ask {name} --for {hours}h").exit_code
+          expect tool("ask {name} --for {60 * hours - 1}m").exit_code
             == if model.allows(name, hours) { 0 } else { 3 }
         }
         :check(name, is_healthy) => {
@@ -1230,15 +1268,46 @@ test "any series of commands agrees with a plain model" (steps: Steps) {
           model.cuts.push((name, model.hour + in_hour - 1))
           model.write_schedule(start)
         }
+        :book(name, in_hours, hours) => {
+          slot = Hold { name, from: model.hour + in_hours, until: model.hour + in_hours + hours }
+          outcome =
+            tool("book {name} --for {hours}h --reason kernel --from {start + 1h * slot.from}")
+          if model.accepts(slot) {
+            model.last_number += 1
+            model.bookings[model.last_number] = slot
+            expect outcome.stdout.starts_with("{model.last_number} ")
+            is_used = true
+          } else {
+            expect outcome.exit_code == 3
+          }
+        }
+        :cancel(number) => {
+          expected = if model.bookings.swap_remove(number) is none { 2 } else { 0 }
+          expect tool("cancel {number}").exit_code == expected
+        }
+        // Each booking that has begun is asked for nearly all that's left of it.
+        :run_booked => for number, slot in copy model.bookings {
+          if slot.from > model.hour { continue }
+          seconds = (start + 1h * slot.until - Clock.now()).seconds() - 1
+          code = tool("run {slot.name} --for {seconds}s --booking {number} -- fail").exit_code
+          expect code == if model.is_safe(slot, [], slot.name) { 1 } else { 3 }
+          if code == 1 {
+            model.set_down(slot.name, true)
+            _ = model.bookings.swap_remove(number)
+          }
+        }
         :hour_passes => {
           move_clock(1h)
           model.hour += 1
+          hour = model.hour
+          model.bookings.retain((_, slot) => hour < slot.until)
         }
         :reboot => power_loss()
         :record_is_lost => {
           remove_file("site/state/outages.json")
           expect tool("init").exit_code == 0
           for name in Name.all { model.set_down(name, is_used) }
+          model.bookings.clear()
         }
       }
 
@@ -1246,6 +1315,13 @@ test "any series of commands agrees with a plain model" (steps: Steps) {
       status = tool("status").stdout
       for name in Name.all {
         expect status.contains("{name} is down since") == model.down.has(name)
+      }
+
+      for number in 1..=model.last_number {
+        expect status.contains("Booking {number}:") == model.bookings.has(number)
+        expect status.contains("Warning: booking {number} ")
+          == (model.bookings.get(number) is some(slot)
+            and not model.is_safe(slot, model.bookings.values(), slot.name))
       }
     }
   })
