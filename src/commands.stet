@@ -307,6 +307,7 @@ fn grant_in_slot(
     if now >= slot.from {
       programs.expect_runnable(script)  // It may have gone during the wait.
       {
+        if not reasons.is_empty() { look_for_shortage(folder, collector, duration) }
         return grant(folder, collector, duration, script[0], number)
       } catch Refused(refused) {
         reasons = refused.reasons
@@ -325,6 +326,20 @@ fn grant_in_slot(
 
   reasons.push_unique(report.describe_misfit(number, slot))
   fail Refused { reasons }
+}
+
+// Reading a large schedule takes most of a decision's time, so many runs that kept asking would
+// keep the site locked. This reads it without the lock, and so can only refuse.
+fn look_for_shortage(folder: Path, collector: Str, duration: Duration) {
+  // The files may be halfway through a change. If they're really at fault, `grant` will say so.
+  map = site.read_map(folder) catch _ { return }
+  cuts = site.read_power_cuts(folder, map) catch _ { return }
+  recorded = store.lock(folder).load()
+  var down = recorded.down()
+  down.add(collector)
+  now = Clock.now()
+  facts = Facts { map, cuts, ledger: recorded, running: Set(), now }
+  expect_coverage(facts, down, collector, Window { from: now, until: now + duration })
 }
 
 pub fn run(

@@ -964,6 +964,21 @@ test "a booked run is judged on fresh facts, and gives up once it no longer fits
   })
 }
 
+test "a booked run that keeps being refused gives the latest reason, or else a file's error" {
+  with_site(() => {
+    waiting = wait_for_slot()
+    expect tool("down b --reason fire").exit_code == 0
+    wait(90s)
+    _ = schedule_cut(["b"], 30m)
+    expect tool("check b").exit_code == 0
+    is_damaged = each(false, true)
+    if is_damaged { write_file("site/power-cuts.json", "") }
+    expect waiting.wait_for_exit(1m) == if is_damaged { 2 } else { 3 }
+    expect waiting.stderr()
+      .contains(if is_damaged { "power-cuts.json" } else { "b has a power cut" })
+  })
+}
+
 test "a booked run that's still refused as its slot ends exits with 3" {
   with_site(() => {
     expect book("a", 2s, "5s").exit_code == 0 and tool("down b --reason fire").exit_code == 0
