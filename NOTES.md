@@ -40,7 +40,7 @@
 - A script that is missing or isn't executable is rejected before any outage is recorded.
 - A script doesn't get the caller's descriptors above 2, so `<(…)` can't be one of its arguments.
 - A check whose command is interrupted or killed leaves the collector up or down, as it was.
-- A collector has one script or check at a time. A second is refused, and doesn't wait.
+- A collector has one script or check at a time. A second is refused, and only a booked run waits.
 - `release` is refused while a wrapper or a check is running, and if it leaves out a process that
   has the script's mark or its lock.
 - If there's a real limit on file size, a script's mark lowers it by up to 0.1%.
@@ -48,8 +48,9 @@
   the lock shows that another user's script has left something running.
 - `down` is never refused, even during maintenance. `status` shows only a collector's latest cause.
 - A name that isn't a collector in the map is an error, wherever it appears. So a collector can only
-  be renamed or removed while it's available. To retire a dead one, take it out of its substations,
-  make its check `["true"]`, run `check`, and then remove it from the map and the schedule.
+  be renamed or removed while it's available and has no booking. To retire a dead one, take it out
+  of its substations, make its check `["true"]`, run `check`, and then remove it from the map and
+  the schedule.
 - Collector names have only ASCII letters, digits, `-`, `_` and `.`.
 - A lost record of outages is an error until someone runs `init`, which never replaces one. If the
   rest of `state/` was lost too, stop all scripts first, and afterwards `check` each collector.
@@ -60,5 +61,6 @@
 - `book` doesn't mind a check that's under way, or processes that a script has left.
 - A waiting run tries again every two seconds. A file that can't be read, or a script that has gone
   missing, ends it with 2, and the booking stays.
+- A waiting run that's still refused when its slot ends exits with 3, and not with 2.
 - Bookings are lost with the record of outages. After `init`, their numbers go on from the last one.
 - `status` exits with 0 even when it warns.

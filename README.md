@@ -22,18 +22,21 @@ safe-offline example check jhb-1                           # jhb-1 is available 
 |-|-|
 | `run COLLECTOR --for 45m -- SCRIPT…` | Asks for an outage, runs the script, and if that succeeds, runs the check. `--for` should allow for both |
 | `ask COLLECTOR --for 45m` | Gives the same answer, but reserves nothing |
+| `book COLLECTOR --for 2h --reason TEXT [--from TIME] [--within 12h]` | Books the earliest acceptable slot, and prints its number, start and end. See below |
+| `run COLLECTOR --for 45m --booking NUMBER -- SCRIPT…` | Waits for that slot, and runs in it |
+| `cancel NUMBER` | Ends a booking |
 | `check COLLECTOR` | Runs the check. A pass makes the collector available, and a failure records it as down |
 | `down COLLECTOR --reason TEXT` | Records a fault, so that requests take it into account |
 | `release COLLECTOR PID…` | After a failure or a kill, says that these processes are daemons, and not a script's unfinished work. See below |
-| `status [--ahead 24h]` | Lists the outages, and warns of substations that are short, or will be if nothing comes back |
+| `status [--ahead 24h]` | Lists the outages and the bookings. Warns of substations that are short, or will be if nothing comes back, and of bookings that are no longer safe, however far ahead |
 | `init` | Starts the record of outages for a new site. If a site has lost its record, every collector starts as down |
 
 | Exit code | Meaning |
 |-|-|
 | 0 | Done |
 | 1 | The script failed or was interrupted. The collector stays down |
-| 2 | A mistake in the command, or a file that can't be read or saved. If the request was already granted, see `status` |
-| 3 | Refused, for lack of coverage or because the collector is being worked on. Nothing was run |
+| 2 | A mistake in the command, a number that isn't a current booking, or a file that can't be read or saved. If the request was already granted, see `status` |
+| 3 | Refused, for lack of coverage or of time, or because the collector is booked or being worked on. Nothing was run or booked |
 | 4 | The check didn't pass. The collector counts as down |
 
 ## A site
@@ -49,6 +52,37 @@ A site is a folder like [example](example), on the machine where all the scripts
 
 Each of those users runs the checks, so let only trusted people edit the map. To change the map or
 the schedule between decisions, use `flock SITE/state mv new.json SITE/coverage.json`.
+
+## Booking a slot
+
+```sh
+safe-offline example book jhb-1 --for 2h --reason kernel --within 12h  # prints 1 START END
+safe-offline example run jhb-1 --for 90m --booking 1 -- echo patching  # waits for START
+```
+
+`book` takes the earliest acceptable slot that starts between `--from` and `--within` after it,
+inclusive. `--from` needs a UTC offset, can't be past, and is now by default. `--within` is 0s by
+default. If there's no such slot, it says why the one at `--from` won't do. A booking lasts until
+it's used, cancelled or past its end.
+
+A slot includes its start and not its end, and only what remains of it counts. It's *safe* if each
+of its collector's substations keeps its required number throughout, counting as down:
+
+- its own collector, and any collector during a scheduled cut;
+- every recorded outage, except that of a script which is still running, isn't overdue, and is due
+  by the slot's start;
+- the collector of each overlapping booking, from that booking's start to the end of this slot.
+
+It's *acceptable* if it's safe, if each overlapping booking would be safe beside it at the
+substations that they share, and if it overlaps neither a booking of its own collector nor the time
+granted to a script still running there. `ask` and an unbooked `run` need an acceptable slot too.
+
+A booked run's `--for` has to be shorter than the slot. Once the slot starts, it's judged on the
+outages and cuts of that moment, ignoring all bookings. If it's refused, it keeps trying until
+`--for` no longer fits, so leave time to spare. If it's killed while it waits, the booking stays.
+
+So a booking keeps other teams out of the way, but not a fault, an overrun, or a change to the map
+or the cuts. `status` warns if one of those has made it unsafe.
 
 ## Writing a script
 
@@ -103,8 +137,27 @@ Proved about a grant, for every map, schedule and record of outages:
 - A grant saves all the earlier outages along with its own, and is judged with all of them down.
 - A script only starts after its outage has been saved, for the site, the collector and the length
   of time on its command line. What starts is that command line's script.
-- A request is only refused if a substation really would be short, or its collector was found to be
-  busy. The wording of the refusal is only tested.
+- An unbooked request is only refused if its slot isn't acceptable, or its collector was found to be
+  busy. With no bookings, and no script running on its collector, a slot that starts now is
+  acceptable unless a substation really would be short. The wording of a refusal is only tested.
+
+Proved about bookings:
+
+- Nothing is booked, and no unbooked run is granted, unless its slot is acceptable by facts read
+  under the same hold of the lock. A booked slot has the length asked for, and starts in the time
+  given. That it's the earliest, and is found if there is one, is only tested, against a model that
+  tries every start. Telling which scripts are still running is only tested too.
+- A booked run meets all that's said above of a grant, and lies inside a booking of its collector.
+- A booking starts at most one script: the save that grants it removes it, and it never comes back.
+  No number is used twice. After a lost record, that's only tested.
+- No command drops or changes a booking, unless its command line cancels or uses it, or it's past
+  its end.
+- A safe slot stays safe as time passes, as acceptable slots are booked or granted, and as booked
+  scripts start, if the map and cuts don't change, nothing fails and scripts keep to their time.
+  Once it has begun, a run that fits in it has enough coverage. This is proved of the rule. That the
+  commands together keep that promise is tested, with generated teams acting at the same time.
+- A booked run only gives up with 3 once it no longer fits. That it starts on time, and holds up
+  nobody while it waits, is only tested.
 
 Proved about a check:
 
@@ -133,7 +186,9 @@ are only tested:
   granted" is proved for one request after another. For simultaneous ones it's tested, also where
   they clash only during a later cut, by pausing a request at each of its file operations and by
   racing twenty real processes.
-- That outages survive kills, power failures and disk errors, on a simulated machine.
+- That two teams can't book clashing slots, or use one booking, at the same time. That's tested in
+  the same two ways.
+- That outages and bookings survive kills, power failures and disk errors, on a simulated machine.
 - That a script's processes are stopped, or else hold off checks, when it fails or when the wrapper,
   the tracker or both are killed. This has the limits given under "Writing a script".
 - `release`, which takes a person's word that a process is a daemon.
@@ -142,6 +197,8 @@ are only tested:
 - That `ask` never makes a collector look busy to another request.
 - That a valid request gets through without an error. Generated series of commands are compared
   with a plain model.
-- Speed: a decision takes about 0.1 s with 1,000 collectors, 5,000 substations and 270,000 cuts.
+- Speed: a decision takes about 0.1 s with 1,000 collectors, 5,000 substations and 270,000 cuts, and
+  so does a search of thirty days. It can take seconds if one substation has all 1,000 collectors,
+  and either the slot lasts for days or there are 1,000 bookings.
 
 Sharing a site between several users hasn't been tested, and nor has a script that uses sudo.
