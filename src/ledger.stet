@@ -121,7 +121,12 @@ pub fn Ledger.book(edit self, take booking: Booking, now: Moment) -> Int {
   @last_booking
 }
 
-pub fn Ledger.end_booking(edit self, number: Int) { _ = @bookings.swap_remove(number) }
+pub fn Ledger.end_booking(edit self, number: Int) {
+  claim @follows(old self) and identical(@outages, old @outages) and not @bookings.has(number)
+  claim every other, booking in old @bookings { other == number or @bookings.get(other) == booking }
+
+  _ = @bookings.swap_remove(number)
+}
 
 pub fn Booking.is_current(self, now: Moment) -> Bool { now < @slot.window.until }
 

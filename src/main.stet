@@ -78,12 +78,12 @@ claim before Store.save(_, saved) {
   (last Store.has_ledger returned false)
     or (last Store.load returned loaded and every number, booking in loaded.bookings {
       saved.bookings.get(number) == booking
-        or is_asked_to_end(number)
+        or (last ledger.Ledger.end_booking(_, ended) returned _ and ended == number)
         or any Clock.now returned now { booking.slot.window.until <= now }
     })
 }
 
-spec fn is_asked_to_end(number: Int) -> Bool {
+claim before ledger.Ledger.end_booking(_, number) {
   last cli.read<Options> returned options and match options.command {
     :cancel(cancelled) => cancelled == number
     :run(_, _, request) => request.booking == number
