@@ -2,12 +2,11 @@
 
 ## Open questions about the spec
 
-- **What if a booked collector leaves the map?** Like any unknown name, that's an error for `ask`,
-  `book`, `status` and an unbooked `run`, until the booking is cancelled or has ended. Otherwise a
-  renamed collector would lose its slot without a word. Booked runs of other collectors go ahead.
-- **Does a running script's collector count as back when it's due, if `down` has reported a fault
-  meanwhile?** It doesn't, since its outage is now the fault's. Its granted time still can't be
-  booked.
+- **Does "can be taken offline now" count other teams' bookings, for `--early`?** It does, as it
+  does for `ask`. Otherwise an early start could take another team's slot, against rule 9.
+- **What does `--early` do while another booking's collector has left the map?** It doesn't start
+  early, since that could take a renamed collector's slot. Nor does it exit with 2, as `ask` would,
+  since booked runs of other collectors go ahead. It keeps trying, and runs in its slot at the latest.
 
 ## Rules that must always hold
 
@@ -23,13 +22,16 @@
    granted.
 7. A refusal for lack of coverage names a substation that really would be short. Unless the run is
    booked, that counts the bookings as down too.
-8. Nothing is booked, and no unbooked run is granted, unless its slot is acceptable.
+8. Nothing is booked, and no unbooked or early run is granted, unless its slot is acceptable. An
+   early run's slot is the time that it asks for, and is judged without its own booking.
 9. If the map and cuts don't change, nothing fails and every script keeps to its time, a booked run
    is never refused for lack of coverage, whatever other teams ask for, even simultaneously.
 10. A booking never gets a script started that rule 1 would refuse.
-11. A booking starts at most one script, and its number is never reused.
+11. A booking starts at most one script, early or not, and its number is never reused.
 12. A booking lasts, through kills and reboots, until it's used, cancelled or past its end.
 13. Bookings never hold up `check`, `down` or `release`, and a run that's waiting holds up nobody.
+14. Asking to start early never costs a team its own slot: until its script is granted, its booking
+    stays as it was.
 
 ## Other rules that a user would notice
 
@@ -60,7 +62,9 @@
 - For bookings, a script is still running for as long as its wrapper is, which includes its check.
 - `book` doesn't mind a check that's under way, or processes that a script has left.
 - A waiting run tries again every two seconds. A file that can't be read, or a script that has gone
-  missing, ends it with 2, and the booking stays.
+  missing, ends it with 2, and the booking stays. With `--early`, that can happen before the slot.
+- A run with `--early` doesn't say why it can't start yet. Waiting runs aren't served in any order.
+- A run is only called `early` if it's granted before its slot begins.
 - A waiting run that's still refused when its slot ends exits with 3, and not with 2.
 - Bookings are lost with the record of outages. After `init`, their numbers go on from the last one.
 - `status` exits with 0 even when it warns.

@@ -123,6 +123,10 @@ if they belong to several users, since nobody else can see which of another user
   in fact be the last one working. If its substation is short, repair it by hand and run `check`.
 - `release` takes a person's word that a process is a daemon, and not a helper that's about to stop
   the collector. A script that restarts its collector and then exits with an error needs one too.
+- If a booked collector leaves the map, that's an error for `ask`, `book`, `status` and an unbooked
+  `run`, until the booking is cancelled or has ended. Booked runs of other collectors go ahead.
+- If `down` reports a fault while a script is running, its collector no longer counts as back when
+  the script is due. The script's time still can't be booked.
 
 ## What's proved and what's tested
 
