@@ -78,6 +78,14 @@ fn expect_acceptable(facts: Facts, slot: Slot) {
   }
 }
 
+// Before its slot, a booked run has no more right to the time than an unbooked one, except that its
+// own booking isn't in its way.
+fn expect_room_for_early_start(take facts: Facts, slot: Slot, number: Int) {
+  // That wouldn't end a booked run, so this one goes on waiting.
+  expect_known_bookings(facts) catch e { fail Refused { reasons: ["{e}"] } }
+  expect_acceptable(facts.without_booking(number), slot)
+}
+
 // Fails unless the collector's substations keep enough coverage, with these collectors down.
 fn expect_coverage(facts: Facts, down: Set<Text>, collector: Str, window: Window) {
   claim if succeeds {
@@ -124,10 +132,10 @@ pub fn init(folder: Path) -> Exit {
 
 // A request that can be granted, with the collector's turn and the ledger to save. It borrows the
 // lock, so it can't keep the turn from other requests once the site is open to them.
-data Approval { locked: read Store, turn: Turn, proposed: Ledger }
+data Approval { locked: read Store, turn: Turn, proposed: Ledger, is_early: Bool }
 
-// Decides a request, and fails unless it can be granted. A booked one is judged without regard to
-// any bookings, and uses up its own.
+// Decides a request, and fails unless it can be granted. A booked one uses up its booking, and in
+// its slot it's judged without regard to any others.
 fn approve(
   folder: Path,
   locked: Store,
@@ -135,6 +143,7 @@ fn approve(
   duration: Duration,
   script: Str,
   booking: Int?,
+  may_be_early: Bool,
 ) -> Approval {
   // Nothing stricter than the request is judged, so a refusal is about this request.
   claim before expect_coverage(known, judged, asked, during) {
@@ -146,8 +155,15 @@ fn approve(
   }
 
   claim before expect_acceptable(known, slot) {
-    (last read_facts(from, _) returned read and from == folder and identical(read, known))
-      and booking is none
+    last read_facts(from, _) returned read
+      and from == folder
+      and match booking {
+        some(number) => may_be_early
+          and read.ledger.bookings.get(number) is some(used)
+          and read.now < used.slot.window.from
+          and identical(read.without_booking(number), known)
+        none => identical(read, known)
+      }
       and is_slot(slot, collector, known.now, duration)
   }
 
@@ -159,7 +175,11 @@ fn approve(
       or (booking is not none
         and last booked_window returned booked
         and last read_facts returned facts
-        and (facts.now < booked.from or booked.until < facts.now + duration))
+        and if may_be_early and facts.now < booked.from {
+          expect_known_bookings failed _
+        } else {
+          facts.now < booked.from or booked.until < facts.now + duration
+        })
   }
 
   facts = read_facts(folder, locked)
@@ -169,10 +189,14 @@ fn approve(
   var proposed = copy facts.ledger
   proposed.record(collector, :maintenance(script, window.until), facts.now)
   down = proposed.down()
+  var is_early = false
   if booking is some(number) {
     booked = booked_window(facts.ledger, number, collector)
     expect_coverage(facts, down, collector, window)
-    if window.from < booked.from or booked.until < window.until {
+    is_early = may_be_early and window.from < booked.from
+    if is_early {
+      expect_room_for_early_start(facts, Slot { collector, window }, number)
+    } else if window.from < booked.from or booked.until < window.until {
       fail Refused { reasons: [report.describe_misfit(number, booked)] }
     }
 
@@ -185,7 +209,7 @@ fn approve(
     proof slots.safe_slot_has_coverage(facts, Slot { collector, window }, down, window)
   }
 
-  Approval { locked, turn, proposed }
+  Approval { locked, turn, proposed, is_early }
 }
 
 spec fn is_slot(slot: Slot, collector: Str, start: Moment, duration: Duration) -> Bool {
@@ -213,17 +237,26 @@ pub fn ask(folder: Path, collector: Str, duration: Duration) -> Exit {
   claim never uses files except [files.read, store.lock, Store.take_turn, Store.is_taken]
 
   locked = store.lock(folder)
-  approval = approve(folder, locked, collector, duration, "", none)
+  approval = approve(folder, locked, collector, duration, "", none, false)
   _ = take approval
   _ = take locked
   tell("{collector} could be taken offline now, but nothing is reserved")
   :ok
 }
 
+data Grant { turn: Turn, is_early: Bool }
+
 // Decides a request and records its outage under one hold of the lock, so that the next request
 // is judged with this collector down.
-fn grant(folder: Path, collector: Str, duration: Duration, script: Str, booking: Int?) -> Turn {
-  claim if succeeds { Store.save returned _ and result.collector == collector }
+fn grant(
+  folder: Path,
+  collector: Str,
+  duration: Duration,
+  script: Str,
+  booking: Int?,
+  may_be_early: Bool,
+) -> Grant {
+  claim if succeeds { Store.save returned _ and result.turn.collector == collector }
   claim store.lock.calls.size <= 1
 
   // What's saved is what was loaded, plus this collector.
@@ -253,14 +286,21 @@ fn grant(folder: Path, collector: Str, duration: Duration, script: Str, booking:
       })
   }
 
-  // It's inside its own collector's booking, which that same save uses up, or else it's acceptable.
+  // It's inside its own collector's booking, or else it's acceptable. Only an early run may use a
+  // booking that hasn't begun, and is judged without it. That same save uses the booking up.
   claim before Store.save(_, saved) {
     last read_facts returned facts and match booking {
       some(number) => facts.ledger.bookings.get(number) is some(used)
         and used.slot.collector == collector
-        and used.slot.window.from <= facts.now
-        and facts.now + duration <= used.slot.window.until
         and not saved.bookings.has(number)
+        and if used.slot.window.from <= facts.now {
+          facts.now + duration <= used.slot.window.until
+        } else {
+          may_be_early and slots.is_acceptable(facts.without_booking(number), Slot {
+            collector,
+            window: Window { from: facts.now, until: facts.now + duration },
+          })
+        }
       none => slots.is_acceptable(facts, Slot {
         collector,
         window: Window { from: facts.now, until: facts.now + duration },
@@ -269,22 +309,24 @@ fn grant(folder: Path, collector: Str, duration: Duration, script: Str, booking:
   }
 
   locked = store.lock(folder)
-  approval = approve(folder, locked, collector, duration, script, booking)
+  approval = approve(folder, locked, collector, duration, script, booking, may_be_early)
   locked.save(approval.proposed)
-  take approval.turn
+  Grant { turn: take approval.turn, is_early: approval.is_early }
 }
 
 // How often a waiting run looks again. It has to start within five seconds of becoming able to.
 const retry_interval = 2s
 
-// Waits for the booking's slot, and then asks until it's granted. It holds no lock in between.
-fn grant_in_slot(
+// Asks until it's granted, from the start of the booking's slot, or from now if it may be early. It
+// holds no lock in between.
+fn grant_booked(
   folder: Path,
   collector: Str,
   duration: Duration,
   script: [Text],
   number: Int,
-) -> Turn {
+  may_be_early: Bool,
+) -> Grant {
   // It only gives up once it no longer fits.
   claim if fails Refused(_) {
     any booked_window returned booked {
@@ -304,13 +346,14 @@ fn grant_in_slot(
   loop {
     now = Clock.now()
     if now > last_start { break }
-    if now >= slot.from {
+    if now >= slot.from or may_be_early {
       programs.expect_runnable(script)  // It may have gone during the wait.
       {
         if not reasons.is_empty() { look_for_shortage(folder, collector, duration) }
-        return grant(folder, collector, duration, script[0], number)
+        return grant(folder, collector, duration, script[0], number, may_be_early)
       } catch Refused(refused) {
-        reasons = refused.reasons
+        // What kept it from starting early may have no bearing on its slot.
+        if now >= slot.from { reasons = refused.reasons }
       }
     }
 
@@ -348,19 +391,21 @@ pub fn run(
   duration: Duration,
   script: [Text],
   booking: Int?,
+  may_be_early: Bool,
 ) -> Exit {
-  claim if fails Refused(_) { approve failed Refused(_) or grant_in_slot failed Refused(_) }
+  claim if fails Refused(_) { approve failed Refused(_) or grant_booked failed Refused(_) }
 
   programs.expect_runnable(script)
 
   // Only the script's name is recorded, since its arguments may be secret.
   name = script[0]
-  turn = match booking {
-    some(number) => grant_in_slot(folder, collector, duration, script, number)
-    none => grant(folder, collector, duration, name, none)
+  Grant { turn, is_early } = match booking {
+    some(number) => grant_booked(folder, collector, duration, script, number, may_be_early)
+    none => grant(folder, collector, duration, name, none, false)
   }
 
-  tell("granted: {collector} counts as down until it passes its check")
+  early = if is_early { "starts early, and " } else { "" }
+  tell("granted: {collector} {early}counts as down until it passes its check")
   :failed(how) = programs.run_script(script, turn) else return check_health(folder, turn)
 
   // There's no check here. A script that died may have set off a reboot that is still to come.

@@ -19,11 +19,12 @@ claim before programs.run_script(script, turn) {
     and options.command is :run(collector, words, request)
     and words == script
     and collector == turn.collector
-    and any commands.grant(folder, granted, duration, _, booking) returned _ {
+    and any commands.grant(folder, granted, duration, _, booking, may_be_early) returned _ {
       folder == options.site.path()
         and granted == collector
         and duration == request.duration
         and booking == request.booking
+        and may_be_early == request.early
     }
 }
 
@@ -145,7 +146,8 @@ data Request {
 data RunRequest {
   duration: Length,  // how long the script and the health check may take, such as 45m
   booking: Int?,     // wait for this booking's slot, and run in it
-}
+  early: Bool,       // start before that slot, as soon as the collector can be taken offline
+} where not early or booking is not none, "--early needs --booking"
 
 data Wish {
   duration: Length,       // how long the slot is, such as 2h
@@ -186,7 +188,7 @@ fn perform(options: Options) -> Exit {
   folder = options.site.path()
   match options.command {
     :run(collector, script, request) =>
-      commands.run(folder, collector, request.duration, script, request.booking)
+      commands.run(folder, collector, request.duration, script, request.booking, request.early)
     :ask(collector, request) => commands.ask(folder, collector, request.duration)
     :book(collector, wish) =>
       commands.book(folder, collector, wish.duration, wish.reason, wish.from?.moment(), wish.within)

@@ -102,6 +102,13 @@ pub spec fn is_acceptable(facts: Facts, slot: Slot) -> Bool {
     and every _, booking in facts.ledger.bookings { leaves_room(facts, slot, booking.slot) }
 }
 
+// What an early start is judged by, since it uses this booking up.
+pub fn Facts.without_booking(take self, number: Int) -> Facts {
+  var facts = self
+  facts.ledger.end_booking(number)
+  facts
+}
+
 // Only what remains of a slot counts.
 pub fn Facts.overlap(self, first: Window, second: Window) -> Bool {
   max(max(first.from, second.from), @now) < min(first.until, second.until)
