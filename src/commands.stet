@@ -3,12 +3,12 @@
 // Printing may block, so nothing is printed while the site is locked.
 import error
 import tasks
-import ./coverage { Window }
+import ./coverage { PowerCuts, Window }
 import ./ledger { Booking, Cause, Ledger, Slot }
 import ./programs
 import ./report { tell }
 import ./search
-import ./site
+import ./site { CoverageMap }
 import ./slots { Facts }
 import ./store { Busy, Store, Turn }
 
@@ -43,6 +43,11 @@ fn read_facts(folder: Path, locked: Store) -> Facts {
 
   map = site.read_map(folder)
   cuts = site.read_power_cuts(folder, map)
+  complete_facts(map, cuts, locked)
+}
+
+// Adds the facts that can only be read under the lock.
+fn complete_facts(take map: CoverageMap, take cuts: PowerCuts, locked: Store) -> Facts {
   recorded = locked.load()
 
   // Otherwise, renaming a collector that's down would make it count as available.
@@ -349,6 +354,7 @@ fn grant_booked(
     if now >= slot.from or may_be_early {
       programs.expect_runnable(script)  // It may have gone during the wait.
       {
+        if now < slot.from { look_for_obstacle(folder, collector, duration, number) }
         if not reasons.is_empty() { look_for_shortage(folder, collector, duration) }
         return grant(folder, collector, duration, script[0], number, may_be_early)
       } catch Refused(refused) {
@@ -383,6 +389,23 @@ fn look_for_shortage(folder: Path, collector: Str, duration: Duration) {
   now = Clock.now()
   facts = Facts { map, cuts, ledger: recorded, running: Set(), now }
   expect_coverage(facts, down, collector, Window { from: now, until: now + duration })
+}
+
+// The same for an early start, which may be refused for hours, and for more reasons.
+fn look_for_obstacle(folder: Path, collector: Str, duration: Duration, number: Int) {
+  map = site.read_map(folder) catch _ { return }
+  cuts = site.read_power_cuts(folder, map) catch _ { return }
+  if not map.collectors.has(collector) { return }
+
+  locked = store.lock(folder)
+  facts = complete_facts(map, cuts, locked) catch _ { return }
+  if facts.now >= booked_window(facts.ledger, number, collector).from { return }
+
+  turn = take_turn(locked, collector)
+  _ = take turn
+  _ = take locked
+  window = Window { from: facts.now, until: facts.now + duration }
+  expect_room_for_early_start(facts, Slot { collector, window }, number)
 }
 
 pub fn run(

@@ -1213,6 +1213,19 @@ test "an early run doesn't start if that would leave a booking unsafe after its 
   })
 }
 
+test "a running script that's due before a booking doesn't keep another from starting early" {
+  with_site(() => {
+    // During a's cut, d's booking is only safe beside c because b will be back.
+    edit_map(`2, "collectors": ["b"`, `1, "collectors": ["a", "b"`)
+    _ = schedule_cut(["a"], 40m)
+    expect book("d", 20m, "1h").exit_code == 0 and book("c", 5h, "1h").exit_code == 0
+    patching = start_command("site run b --for 15m -- patch")
+    wait(1s)
+    expect tool("run c --for 30m --booking 2 --early -- fail").exit_code == 1
+    expect patching.exit_code() is none
+  })
+}
+
 test "once its slot has begun, an early run is an ordinary booked run" {
   with_site(() => {
     // Only a cut of b's from now until the slot, or else a's second booking, is in its way.
@@ -1242,7 +1255,7 @@ test "wherever a run is held up, it's called early just if it's granted before i
   with_site(() => {
     expect book("a", 3s, "1h").exit_code == 0
     slot_start = recorded().bookings[1].slot.window.from
-    operation = each(1..=90)
+    operation = each(1..=120)
     (outcome, other) = sim.pause_at_file_operation(
       operation,
       pause,
@@ -1253,7 +1266,7 @@ test "wherever a run is held up, it's called early just if it's granted before i
     was_early = recorded().outages["a"].since < slot_start
     expect outcome.exit_code == 1 and outcome.stderr.contains("early") == was_early
     if operation == 1 { expect not was_early }
-    if operation == 90 { expect was_early and other is none }
+    if operation == 120 { expect was_early and other is none }
   })
 }
 

@@ -1,6 +1,6 @@
 #!/usr/bin/env python3
 # Runs each command on a large site: 1,000 collectors, 5,000 substations and 90 days of cuts.
-import datetime, json, os, subprocess, time
+import datetime, fcntl, json, os, subprocess, time
 
 names = [f"c{number}" for number in range(1000)]
 substations = {
@@ -51,6 +51,30 @@ run("book c11 --for 5h --reason kernel --within 700h", 3)
 assert run("book c11 --for 5h --reason kernel --within 720h", 0).stdout.startswith("2 ")
 run("run c10 --for 1h --booking 1 -- true", 0)
 run("cancel 2", 0)
+
+# Forty runs that can't start early leave the site unlocked, until one of them can.
+run("book c10 --for 720h --reason rebuild", 0)
+run("book c11 --for 5h --reason kernel --from 2099-03-01T00:00:00Z", 0)
+early = [os.environ["PROGRAM"], *"site run c11 --for 4h --booking 4 --early -- true".split()]
+waiting = [subprocess.Popen(early, stderr=subprocess.DEVNULL) for _ in range(40)]
+try:
+    time.sleep(3)
+    locked = 0
+    for _ in range(400):
+        time.sleep(0.01)
+        site = os.open("site/state", os.O_RDONLY)
+        try:
+            fcntl.flock(site, fcntl.LOCK_EX | fcntl.LOCK_NB)
+        except BlockingIOError:
+            locked += 1
+        os.close(site)
+    print(f"locked {locked} times of 400")
+    assert locked < 160 and all(one.poll() is None for one in waiting)
+    run("cancel 3", 0)
+    assert sorted(one.wait(60) for one in waiting) == [0] + [2] * 39
+finally:
+    for one in waiting:
+        one.kill()
 
 run("down c10 --reason fire", 0)
 # Three sets of four neighbors have both c10 and c11, and five substations use each set.
