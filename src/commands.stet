@@ -197,12 +197,14 @@ fn approve(
   var is_early = false
   if booking is some(number) {
     booked = booked_window(facts.ledger, number, collector)
-    expect_coverage(facts, down, collector, window)
     is_early = may_be_early and window.from < booked.from
     if is_early {
       expect_room_for_early_start(facts, Slot { collector, window }, number)
-    } else if window.from < booked.from or booked.until < window.until {
-      fail Refused { reasons: [report.describe_misfit(number, booked)] }
+    } else {
+      expect_coverage(facts, down, collector, window)
+      if window.from < booked.from or booked.until < window.until {
+        fail Refused { reasons: [report.describe_misfit(number, booked)] }
+      }
     }
 
     proposed.end_booking(number)
