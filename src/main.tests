@@ -1322,11 +1322,76 @@ test "what ends a booked run's wait ends an early one's, and only a cancel ends 
   })
 }
 
+test "a booking goes to exactly one of an early run and another or a cancel" {
+  run_as_written()
+  with_site(() => {
+    expect book("a", 1h, "1h").exit_code == 0
+    run = "run a --for 15m --booking 1 --early -- fail"
+    (first, second) = each((run, run), (run, "cancel 1"), ("cancel 1", run))
+    operation = each(1..=120)
+    (paused, other) =
+      sim.pause_at_file_operation(operation, pause, () => tool(first), _ => tool(second))
+    if operation == 120 { expect other is none }
+    if other is some(outcome) {
+      expect [paused.exit_code, outcome.exit_code].sorted() == [Exec.calls.size, 2]
+      expect Exec.calls.size <= 1 and not is_booked(1)
+    }
+  })
+}
+
+test "of an early run and a booking that want the same time, exactly one gets it" {
+  run_as_written()
+  with_site(() => {
+    expect book("a", 1h, "1h").exit_code == 0
+    operation = each(1..=120)
+    (early, rival) = sim.pause_at_file_operation(
+      operation,
+      pause,
+      () => {
+        early = start_command("site run a --for 15m --booking 1 --early -- fail")
+        wait(1s)
+        early
+      },
+      _ => tool("book b --for 30m --reason kernel"),
+    )
+
+    wait(10s)
+    if operation == 120 { expect rival is none }
+    is_rival_first = rival?.exit_code == 0
+    expect is_booked(1) == is_rival_first and is_booked(2) == is_rival_first
+    expect early.exit_code() == if is_rival_first { none } else { some(1) }
+  })
+}
+
+test "whatever fails, an early run's booking either stays as it was or becomes an outage" {
+  with_site(() => {
+    expect book("a", 24h, "1h").exit_code == 0
+    before = recorded()
+    run = "run a --for 30m --booking 1 --early -- fail"
+    _ = simulate(() => tool(run))
+    power_loss()
+    is_unused = is_booked(1)
+    expect is_unused != is_down("a") and is_unused == (recorded() == before)
+    expect tool(run).exit_code == if is_unused { 1 } else { 2 }
+    expect Exec.calls.size <= 1
+  })
+}
+
 type Name = a | b | c | d
 
-// Times are in tens of seconds. A team that books may start its run `late` in its slot.
+// Times are in tens of seconds. A team that books may start its run `late` in its slot, or else ask
+// to start `early`.
 type Tens = Int where 0 <= it <= 3
-data Team { name: Name, arrives: Tens, works: Tens, books: Bool, from: Tens, late: Tens }
+
+data Team {
+  name: Name,
+  arrives: Tens,
+  works: Tens,
+  books: Bool,
+  from: Tens,
+  late: Tens,
+  early: Bool,
+}
 
 // Returns the exit code of its booked run, which has too little time to spare for a second try.
 fn Team.act(self) -> Int? {
@@ -1341,6 +1406,10 @@ fn Team.act(self) -> Int? {
   slot = "--for {seconds + 10 * @late + 1}s --from {Clock.now() + 10s * @from + 1s} --within 1h"
   booked = tool("book {@name} --reason kernel {slot}").stdout.words().map(word => copy word)
   [number, start, _] = booked else panic("there's always a slot within the hour")
+  if @early {
+    return tool("{run} --booking {number} --early -- work{@works}").exit_code
+  }
+
   if @late > 0 {
     wait((time.parse(start) else panic("it's a time")) + 10s * @late - Clock.now())
   }
@@ -1384,6 +1453,7 @@ type Step =
   | book(Name, in_hours: Hours, Hours)
   | cancel(number: Hours)
   | run_booked
+  | run_early(Hours)
   | hour_passes
   | reboot
   | record_is_lost
@@ -1523,6 +1593,24 @@ test "any series of commands agrees with a plain model" (steps: Steps) {
           if code == 1 {
             model.set_down(slot.name, true)
             _ = model.bookings.swap_remove(number)
+          }
+        }
+        // Each booking that's still to come asks to start now, and is killed if it has to wait.
+        :run_early(wanted) => for number, slot in copy model.bookings {
+          if slot.from <= model.hour { continue }
+          hours = min(wanted, slot.until - slot.from)
+          request = "run {slot.name} --for {60 * hours - 1}m --booking {number} --early -- fail"
+          early = start_command("site {request}")
+          wait(500ms)
+          var rest = copy model
+          _ = rest.bookings.swap_remove(number)
+          if rest.allows(slot.name, hours) {
+            expect early.exit_code() == 1
+            model = rest
+            model.set_down(slot.name, true)
+          } else {
+            expect early.exit_code() is none
+            early.signal(:kill)
           }
         }
         :hour_passes => {

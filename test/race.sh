@@ -59,3 +59,20 @@ for _ in $(seq 20); do
 done
 wait
 [ "$(cat ran) $(grep -cx 2 codes)" = "ran 19" ] || { cat log; exit 1; }
+
+# Six teams each want an early start, and two runs share each booking. Soweto can spare three, so
+# they take turns, and the slots are all free long before they would have begun.
+rm -rf site/state ran codes
+"$PROGRAM" site init
+for number in $(seq 6); do
+  "$PROGRAM" site book "c$number" --for 1h --reason race --from "209$number-03-01T00:00:00Z" > booked
+done
+for number in $(seq 6) $(seq 6); do
+  ("$PROGRAM" site run "c$number" --for 30m --booking "$number" --early -- \
+    sh -c 'echo 1; sleep 0.5; echo -1' >> ran 2>> log || echo $? >> codes) &
+done
+wait
+most=$(awk '{ down += $1; if (down > most) most = down } END { print most }' ran)
+[ "$(grep -cx 1 ran) $(grep -cx 2 codes) $(wc -l < codes)" = "6 6 6" ] && [ "$most" -le 3 ] ||
+  { cat log; exit 1; }
+[ "$("$PROGRAM" site status)" = "No collector is recorded as down." ]
