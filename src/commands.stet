@@ -199,7 +199,11 @@ fn approve(
     booked = booked_window(facts.ledger, number, collector)
     is_early = may_be_early and window.from < booked.from
     if is_early {
+      spec rest = facts.without_booking(number)
       expect_room_for_early_start(facts, Slot { collector, window }, number)
+
+      // That includes the coverage rule.
+      proof slots.safe_slot_has_coverage(rest, Slot { collector, window }, down, window)
     } else {
       expect_coverage(facts, down, collector, window)
       if window.from < booked.from or booked.until < window.until {
@@ -265,6 +269,17 @@ fn grant(
 ) -> Grant {
   claim if succeeds { Store.save returned _ and result.turn.collector == collector }
   claim store.lock.calls.size <= 1
+  claim if fails Refused(_) { Store.save never called }
+  claim if fails { Store.save never called or Store.save failed _ }
+
+  // It's called early just if its booking hadn't begun.
+  claim if succeeds {
+    last read_facts returned facts
+      and result.is_early
+        == (booking is some(number)
+          and facts.ledger.bookings.get(number) is some(used)
+          and facts.now < used.slot.window.from)
+  }
 
   // What's saved is what was loaded, plus this collector.
   claim before Store.save(saving, saved) {
@@ -341,6 +356,13 @@ fn grant_booked(
     }
   }
 
+  // Asking costs nothing. Its only save is the grant, after which it neither waits nor is refused.
+  claim before Store.save(_, saved) {
+    Store.save never called and saved.outages.get(collector)?.cause is some(:maintenance(_, _))
+  }
+
+  claim if fails { Store.save never called or Store.save failed _ }
+
   site.read_map(folder).expect_collector(collector, "the command")
   slot = booked_window(store.lock(folder).load(), number, collector)
   if slot.until <= Clock.now() { fail no_booking(number) }
@@ -351,6 +373,8 @@ fn grant_booked(
   last_start = slot.until - duration
   var reasons = List<Text>()
   loop {
+    invariant Store.save never called
+
     now = Clock.now()
     if now > last_start { break }
     if now >= slot.from or may_be_early {

@@ -104,6 +104,13 @@ pub spec fn is_acceptable(facts: Facts, slot: Slot) -> Bool {
 
 // What an early start is judged by, since it uses this booking up.
 pub fn Facts.without_booking(take self, number: Int) -> Facts {
+  claim identical(result, Facts { ..old self, ledger: result.ledger })
+  claim identical(result.ledger.outages, old @ledger.outages)
+  claim every other: Int {
+    result.ledger.bookings.get(other)
+      == if other == number { none } else { (old @ledger.bookings).get(other) }
+  }
+
   var facts = self
   facts.ledger.end_booking(number)
   facts
@@ -341,6 +348,28 @@ pub proof fn booking_stays_safe(before: Facts, after: Facts, booked: Slot, added
     holds_up_beside(before, substation, booked, added)
     still_holds_up(before, after, substation, booked, added)
   }
+}
+
+// The same harm, from another team's early start. Its script is `added`, and uses up booking
+// `used`.
+pub proof fn booking_stays_safe_beside_early_start(
+  before: Facts,
+  after: Facts,
+  number: Int,
+  used: Int,
+  added: Slot,
+) {
+  require number != used and before.ledger.bookings.has(number)
+
+  spec booked = before.ledger.bookings[number].slot
+
+  require is_safe(before, booked) and is_acceptable(before.without_booking(used), added)
+  require goes_to_plan(before.without_booking(used), after, added, booked.window.from)
+
+  claim is_safe(after, booked)
+
+  booking_stays_safe(before, before.without_booking(used), booked, booked)
+  booking_stays_safe(before.without_booking(used), after, booked, added)
 }
 
 // A slot that doesn't overlap, or has no collector in the substation, makes no difference to it.
