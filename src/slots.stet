@@ -368,7 +368,10 @@ pub proof fn booking_stays_safe_beside_early_start(
 
   claim is_safe(after, booked)
 
+  // Dropping a booking harms no other.
   booking_stays_safe(before, before.without_booking(used), booked, booked)
+
+  // From there, it's like any other acceptable slot.
   booking_stays_safe(before.without_booking(used), after, booked, added)
 }
 
