@@ -24,6 +24,7 @@ safe-offline example check jhb-1                           # jhb-1 is available 
 | `ask COLLECTOR --for 45m` | Gives the same answer, but reserves nothing |
 | `book COLLECTOR --for 2h --reason TEXT [--from TIME] [--within 12h]` | Books the earliest acceptable slot, and prints its number, start and end. See below |
 | `run COLLECTOR --for 45m --booking NUMBER -- SCRIPT…` | Waits for that slot, and runs in it |
+| `run COLLECTOR --for 45m --booking NUMBER --early -- SCRIPT…` | The same, but starts before the slot if it can |
 | `cancel NUMBER` | Ends a booking |
 | `check COLLECTOR` | Runs the check. A pass makes the collector available, and a failure records it as down |
 | `down COLLECTOR --reason TEXT` | Records a fault, so that requests take it into account |
@@ -84,6 +85,24 @@ outages and cuts of that moment, ignoring all bookings. If it's refused, it keep
 So a booking keeps other teams out of the way, but not a fault, an overrun, or a change to the map
 or the cuts. `status` warns if one of those has made it unsafe.
 
+### Starting early
+
+```sh
+safe-offline example book jhb-1 --for 2h --reason kernel --from 2099-03-01T17:00:00+02:00  # 2 …
+safe-offline example run jhb-1 --for 90m --booking 2 --early -- echo patching  # starts now
+```
+
+With `--early`, a booked run starts as soon as its collector can be taken offline for `--for`. That's
+judged as for an unbooked run, so it can't take another booking's time. But its own booking is never
+in its way, and its time may reach into the slot. If it can't start now, it keeps trying, and starts
+within five seconds of becoming able to. So runs that patch one collector after another each start
+when the one before has finished.
+
+An early start says `early` when it's granted, and uses the booking up, which frees the slot. Until
+then the booking stays as it was, even if the run is killed. Once the slot has begun, it's an
+ordinary booked run. What ends one of those with 2, such as a cancel, ends this one too. `--early`
+needs `--booking`.
+
 ## Writing a script
 
 Scripts and checks find the collector's name in `$SAFE_OFFLINE_COLLECTOR`. A script keeps the
@@ -124,7 +143,8 @@ if they belong to several users, since nobody else can see which of another user
 - `release` takes a person's word that a process is a daemon, and not a helper that's about to stop
   the collector. A script that restarts its collector and then exits with an error needs one too.
 - If a booked collector leaves the map, that's an error for `ask`, `book`, `status` and an unbooked
-  `run`, until the booking is cancelled or has ended. Booked runs of other collectors go ahead.
+  `run`, until the booking is cancelled or has ended. Booked runs of other collectors go ahead,
+  though not early.
 - If `down` reports a fault while a script is running, its collector no longer counts as back when
   the script is due. The script's time still can't be booked.
 
@@ -151,17 +171,22 @@ Proved about bookings:
   under the same hold of the lock. A booked slot has the length asked for, and starts in the time
   given. That it's the earliest, and is found if there is one, is only tested, against a model that
   tries every start. Telling which scripts are still running is only tested too.
-- A booked run meets all that's said above of a grant, and lies inside a booking of its collector.
-- A booking starts at most one script: the save that grants it removes it, and it never comes back.
-  No number is used twice. After a lost record, that's only tested.
+- A booked run meets all that's said above of a grant, and uses a booking of its collector. It lies
+  inside that booking, unless its command line has `--early` and the slot hasn't begun. Then its
+  time is acceptable, by the same facts without that one booking.
+- A booking starts at most one script, early or not: the save that grants it removes it, and it
+  never comes back. No number is used twice. After a lost record, that's only tested.
+- A booked run, early or not, doesn't save the record until the save that grants it. So its booking
+  stays as it was while it waits, and if it gives up.
 - No command drops or changes a booking, unless its command line cancels or uses it, or it's past
   its end.
 - A safe slot stays safe as time passes, as acceptable slots are booked or granted, and as booked
-  scripts start, if the map and cuts don't change, nothing fails and scripts keep to their time.
-  Once it has begun, a run that fits in it has enough coverage. This is proved of the rule. That the
-  commands together keep that promise is tested, with generated teams acting at the same time.
-- A booked run only gives up with 3 once it no longer fits. That it starts on time, and holds up
-  nobody while it waits, is only tested.
+  scripts start, early or not, if the map and cuts don't change, nothing fails and scripts keep to
+  their time. Once it has begun, a run that fits in it has enough coverage. This is proved of the
+  rule. That the commands together keep that promise is tested, with generated teams acting at the
+  same time.
+- A booked run only gives up with 3 once it no longer fits. That it starts on time, or early if it
+  asks to and can, and holds up nobody while it waits, is only tested.
 
 Proved about a check:
 
@@ -203,6 +228,8 @@ are only tested:
   with a plain model.
 - Speed: a decision takes about 0.1 s with 1,000 collectors, 5,000 substations and 270,000 cuts, and
   so does a search of thirty days. It can take seconds if one substation has all 1,000 collectors,
-  and either the slot lasts for days or there are 1,000 bookings.
+  and either the slot lasts for days or there are 1,000 bookings. An early start takes two
+  decisions, so there it can take more than five seconds, and a try that's under way as the slot
+  begins delays the run by that long.
 
 Sharing a site between several users hasn't been tested, and nor has a script that uses sudo.
