@@ -150,32 +150,38 @@ if they belong to several users, since nobody else can see which of another user
 
 ## What's proved and what's tested
 
+The proofs are about what's recorded and scheduled. Any other collector is taken to be working, even
+one that the wrapper has stopped along with a script's processes. [REVIEWS.md](REVIEWS.md) has cases
+of that.
+
 Proved about a grant, for every map, schedule and record of outages:
 
 - An outage is only granted if each substation that the collector covers keeps its required number
   at every moment asked for, given the recorded outages and the cuts. No other substation loses
   anything.
-- The map, the cuts and the outages are what the JSON in their files means, and the time is the
-  clock's. All four are read under the same hold of the site's lock as the grant is saved under.
-- Nothing is granted if one of those files can't be read, or names an unknown collector.
+- The map, the cuts and the outages come from their files, and the time from the clock. The site
+  stays locked from reading them until the grant is saved.
+- Nothing is granted if one of those files can't be read, or if a substation, a cut or an outage
+  names an unknown collector. What happens if a booking names one is only tested.
 - A grant saves all the earlier outages along with its own, and is judged with all of them down.
-- A script only starts after its outage has been saved, for the site, the collector and the length
-  of time on its command line. What starts is that command line's script.
+- A script only starts after its outage has been granted and saved. The script, the site, the
+  collector and the length of time that's judged are those on the command line. That the record says
+  correctly when the script is due, which later bookings rely on, is only tested.
 - An unbooked request is only refused if its slot isn't acceptable, or its collector was found to be
   busy. With no bookings, and no script running on its collector, a slot that starts now is
-  acceptable unless a substation really would be short. The wording of a refusal is only tested.
+  acceptable unless a substation really would be short.
 
 Proved about bookings:
 
-- Nothing is booked, and no unbooked run is granted, unless its slot is acceptable by facts read
-  under the same hold of the lock. A booked slot has the length asked for, and starts in the time
-  given. That it's the earliest, and is found if there is one, is only tested, against a model that
-  tries every start. Telling which scripts are still running is only tested too.
-- A booked run meets all that's said above of a grant, and uses a booking of its collector. It lies
-  inside that booking, unless its command line has `--early` and the slot hasn't begun. Then its
-  time is acceptable, by the same facts without that one booking.
+- Nothing is booked, and no unbooked run is granted, unless its slot is acceptable. The site stays
+  locked from that decision to its save. Telling which scripts are still running is only tested.
+- A booked slot has the length asked for, and starts in the time given. That it's the earliest, and
+  is found if there is one, is only tested, against a model that tries every start.
+- A booked run meets all that's said above of a grant, and uses a booking of its collector. Its time
+  lies inside that booking, unless it starts before the slot with `--early`. Then its time is an
+  acceptable slot, leaving out its own booking.
 - A booking starts at most one script, early or not: the save that grants it removes it, and it
-  never comes back. No number is used twice. After a lost record, that's only tested.
+  never comes back. No number is used twice, which is only tested if the record has been lost.
 - A booked run, early or not, doesn't save the record until the save that grants it. So its booking
   stays as it was while it waits, and if it gives up.
 - No command drops or changes a booking, unless its command line cancels or uses it, or it's past
@@ -192,8 +198,9 @@ Proved about a check:
 
 - No command drops an outage unless it has just run the check that this site's map gives for that
   collector, with those arguments and that time limit, and the check exited with 0.
-- A check doesn't clear a fault that was recorded after it began.
-- A check that ends in any other way is recorded as an outage, as is a `down`, unless the command
+- A check doesn't clear a fault that was recorded after it began, unless the record is lost and
+  started again with `init` during that check.
+- A check that doesn't exit with 0 is recorded as an outage, and so is a `down`, unless the command
   stops with an error, or is itself interrupted or killed.
 - `run` only runs the check after its script has exited with 0.
 - No check or script starts unless the collector's locks were free, and the search for an earlier
@@ -203,8 +210,8 @@ Proved about a check:
 
 Proved about the record of outages:
 
-- Every command holds the site's lock, exclusively, from its load to its save. What it writes is JSON
-  that means the record that it worked out.
+- Every command holds the site's lock, exclusively, from reading the record to saving it. The file
+  that it writes has exactly the record that it worked out.
 - `init` only writes a record if it found none under that lock.
 - `ask` and `status` save nothing and run nothing. They may create the empty folders that are locks.
 
@@ -222,14 +229,18 @@ are only tested:
   the tracker or both are killed. This has the limits given under "Writing a script".
 - `release`, which takes a person's word that a process is a daemon.
 - That every collector starts as down after a lost record.
-- The names of the files, the reading of the command line, and what `status` prints.
-- That `ask` never makes a collector look busy to another request.
+- The names of the files, the reading of the command line, and all that's printed, including
+  refusals, the slot that `book` prints, and `status`.
+- That `ask` refuses whatever `run` would, and never makes a collector look busy to another request.
 - That a valid request gets through without an error. Generated series of commands are compared
   with a plain model.
 - Speed: a decision takes about 0.1 s with 1,000 collectors, 5,000 substations and 270,000 cuts, and
-  so does a search of thirty days. It can take seconds if one substation has all 1,000 collectors,
-  and either the slot lasts for days or there are 1,000 bookings. An early start takes two
-  decisions, so there it can take more than five seconds, and a try that's under way as the slot
-  begins delays the run by that long.
+  so does a search of thirty days. Two things are slower, and can make a run miss its five seconds,
+  or a slot with little time to spare:
+  - If one substation has all 1,000 collectors, a decision takes seconds for a slot of a week or
+    with 1,000 bookings, and a minute for a slot of thirty days. Other commands wait for it. An
+    early start takes two decisions, and a try that's under way as the slot begins delays the run.
+  - With 400 runs waiting to start early, on four cores, other runs were held up for about 11 s.
+    With 100 they weren't.
 
 Sharing a site between several users hasn't been tested, and nor has a script that uses sudo.
