@@ -2,11 +2,7 @@
 
 ## Open questions about the spec
 
-- **Does "can be taken offline now" count other teams' bookings, for `--early`?** It does, as it
-  does for `ask`. Otherwise an early start could take another team's slot, against rule 9.
-- **What does `--early` do while another booking's collector has left the map?** It doesn't start
-  early, since that could take a renamed collector's slot. Nor does it exit with 2, as `ask` would,
-  since booked runs of other collectors go ahead. It keeps trying, and runs in its slot at the latest.
+None.
 
 ## Rules that must always hold
 
@@ -32,6 +28,8 @@
 13. Bookings never hold up `check`, `down` or `release`, and a run that's waiting holds up nobody.
 14. Asking to start early never costs a team its own slot: until its script is granted, its booking
     stays as it was.
+15. `--early` counts other bookings, as `ask` does. While another booking's collector has left the
+    map, it keeps waiting, and runs in its slot at the latest.
 
 ## Other rules that a user would notice
 
