@@ -854,6 +854,48 @@ test "a slot may start at the very end of the time given, and no later" {
   })
 }
 
+test "a slot can be booked from the end that was printed" {
+  with_site(() => {
+    wait(250ms)
+    first = tool("book a --for 1h --reason x").stdout
+    end = first.words().last() else panic("it prints the slot")
+    expect tool("book b --for 1h --reason x --from {end}").stdout.starts_with("2 {end} ")
+  })
+}
+
+test "a slot starts and ends on a whole second, and cuts keep their fractions" {
+  with_site(() => {
+    cut = `{"from": "2099-03-01T16:00:00Z", "until": "2099-03-01T18:00:00.500Z"}`
+    write_file("site/power-cuts.json", "\{\"b\": [{cut}]}")
+    expect tool("book a --for 1h --reason kernel --from 2099-03-01T17:00:00Z --within 2h")
+      == CommandResult { stdout: "1 2099-03-01T18:00:01Z 2099-03-01T19:00:01Z\n" }
+    expect tool("book b --for 1h --reason firmware --from 2099-03-01T19:00:01Z")
+      == CommandResult { stdout: "2 2099-03-01T19:00:01Z 2099-03-01T20:00:01Z\n" }
+    expect tool("book a --for 1500ms --reason restart --from 2099-03-02T10:00:00.250Z")
+      == CommandResult { stdout: "3 2099-03-02T10:00:01Z 2099-03-02T10:00:03Z\n" }
+    refusal = tool("book b --for 1h --reason firmware --from 2099-03-02T10:00:02Z")
+    expect refusal.exit_code == 3 and refusal.stdout == "" and refusal.stderr.contains("Soweto")
+  })
+}
+
+test "a booking that's already saved keeps its fractions of a second" {
+  with_site(() => {
+    write_file(
+      "site/state/outages.json",
+      `{"outages": {}, "last_revision": 0, "bookings": [[1, {"slot": {"collector": "a", "window": `
+        + `{"from": "2099-03-01T11:00:00.500Z", "until": "2099-03-01T12:00:00.500Z"}}, `
+        + `"reason": "kernel"}]], "last_booking": 1}`,
+    )
+    before = recorded().bookings[1]
+    command = "book b --for 1h --reason firmware --from 2099-03-01T12:00:00Z --within"
+    refusal = tool("{command} 500ms")
+    expect refusal.exit_code == 3 and refusal.stdout == "" and refusal.stderr.contains("Soweto")
+    expect tool("{command} 1s")
+      == CommandResult { stdout: "2 2099-03-01T12:00:01Z 2099-03-01T13:00:01Z\n" }
+    expect recorded().bookings[1] == before
+  })
+}
+
 test "a search can reach the end of time" {
   with_site(() => {
     expect tool("book a --for 300000000h --reason forever").exit_code == 0 and is_booked(1)
