@@ -94,6 +94,12 @@ claim before ledger.Ledger.end_booking(_, number) {
 
 claim never uses ledger.Ledger.book except [commands.book]
 
+// Times are printed to the second, so a new slot has no fraction that its team wouldn't see.
+claim before ledger.Ledger.book(_, booking, _) {
+  booking.slot.window.from.micros() % 1_000_000 == 0
+    and booking.slot.window.until.micros() % 1_000_000 == 0
+}
+
 // A run starts one script at most, so a booking does.
 claim before programs.run_script { programs.run_script never called }
 

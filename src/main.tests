@@ -896,6 +896,53 @@ test "a booking that's already saved keeps its fractions of a second" {
   })
 }
 
+type Millis = Int where 0 <= it <= 3000
+
+test "book prints exactly the slot that it saves, which is the first whole second that's free" (
+  waited: Millis,
+  from: Millis?,
+  length: Millis,
+  within: Millis,
+  cut_end: Millis,
+) {
+  run_as_written()
+  with_site(() => {
+    base = (Clock.now() + 1s).round_down(1s)
+    cut = coverage.Window { from: base - 1h, until: base + 1ms * cut_end + 1us }
+    write_file("site/power-cuts.json", json.encode(Map.of_pairs([("b", [cut])])))
+    wait(base + 1ms * min(waited % 1000, 900) - Clock.now())
+    first = if from is some(ms) { 1 + ms.ceil_div(1000) } else { 0 }
+    option = if from is some(ms) { "--from {base + 1s + 1ms * ms}" } else { "" }
+    now = Clock.now()
+    outcome = tool("book a --for {length + 1}ms --within {within}ms --reason x {option}")
+    if from is none and now <= cut.until <= Clock.now() { return }  // It ended during the command.
+
+    starts = List.filled_by(within / 1000 + 1, later => base + 1s * (first + later))
+    if starts.first_where(start => cut.until <= max(start, now)) is some(start) {
+      slot = coverage.Window { from: start, until: start + 1s * (length / 1000 + 1) }
+      [_, printed_from, printed_until] = outcome.stdout.words().list() else panic("it's booked")
+      expect time.parse(printed_from) == slot.from and time.parse(printed_until) == slot.until
+      expect recorded().bookings[1].slot.window == slot
+    } else {
+      expect outcome.exit_code == 3 and recorded().bookings.is_empty()
+    }
+  })
+}
+
+test "book prints exactly the slot that it saves, at the extremes of time" {
+  with_site(() => {
+    (request, slot) = each(
+      ("1us --from 2099-03-01T00:00:00.000000001Z", "2099-03-01T00:00:01Z 2099-03-01T00:00:02Z"),
+      ("1h --from 9999-12-31T23:59:59.5Z", "+010000-01-01T00:00:00Z +010000-01-01T01:00:00Z"),
+      ("300000000h --from 2099-03-01T00:00:00Z", "2099-03-01T00:00:00Z +020237-04-25T10:45:03Z"),
+    )
+
+    expect tool("book a --reason x --for {request}").stdout == "1 {slot}\n"
+    window = recorded().bookings[1].slot.window
+    expect "{window.from} {window.until}" == slot.replace("Z", ".000Z")
+  })
+}
+
 test "a search can reach the end of time" {
   with_site(() => {
     expect tool("book a --for 300000000h --reason forever").exit_code == 0 and is_booked(1)
