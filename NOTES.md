@@ -30,6 +30,8 @@ None.
     stays as it was.
 15. `--early` counts other bookings, as `ask` does. While another booking's collector has left the
     map, it keeps waiting, and runs in its slot at the latest.
+16. Every new slot starts and ends on a whole second, and the times that `book` prints are exactly
+    the slot's.
 
 ## Other rules that a user would notice
 
@@ -56,7 +58,8 @@ None.
   rest of `state/` was lost too, stop all scripts first, and afterwards `check` each collector.
 - The map and the schedule can't be links that lead out of the site's folder.
 - Times in the schedule need a UTC offset. Times are printed in UTC, rounded down to the second. A
-  slot that starts now, or when a script is due, can have a fraction of a second that isn't shown.
+  cut, a script's due time or a booking from an older version can have a fraction that isn't shown.
+- A `--from` is past, or not, before it's rounded up. A slot ends in the year 20237 at the latest.
 - For bookings, a script is still running for as long as its wrapper is, which includes its check.
 - `book` doesn't mind a check that's under way, or processes that a script has left.
 - A waiting run tries again every two seconds. A file that can't be read, or a script that has gone

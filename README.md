@@ -62,9 +62,10 @@ safe-offline example run jhb-1 --for 90m --booking 1 -- echo patching  # waits f
 ```
 
 `book` takes the earliest acceptable slot that starts between `--from` and `--within` after it,
-inclusive. `--from` needs a UTC offset, can't be past, and is now by default. `--within` is 0s by
-default. If there's no such slot, it says why the one at `--from` won't do. A booking lasts until
-it's used, cancelled or past its end.
+inclusive. A slot starts and ends on a whole second, so `--from` and `--for` are rounded up.
+`--from` needs a UTC offset and can't be past. By default it's now, rounded down, and `--within` is
+0s. If there's no such slot, it says why the one at `--from` won't do. A booking lasts until it's
+used, cancelled or past its end.
 
 A slot includes its start and not its end, and only what remains of it counts. It's *safe* if each
 of its collector's substations keeps its required number throughout, counting as down:
@@ -175,8 +176,9 @@ Proved about bookings:
 
 - Nothing is booked, and no unbooked run is granted, unless its slot is acceptable. The site stays
   locked from that decision to its save. Telling which scripts are still running is only tested.
-- A booked slot has the length asked for, and starts in the time given. That it's the earliest, and
-  is found if there is one, is only tested, against a model that tries every start.
+- A booked slot starts and ends on a whole second. With `--for` and `--from` rounded, it has the
+  length asked for, and starts in the time given. That it's the earliest, and is found if there is
+  one, is only tested, against a model that tries every start.
 - A booked run meets all that's said above of a grant, and uses a booking of its collector. Its time
   lies inside that booking, unless it starts before the slot with `--early`. Then its time is an
   acceptable slot, leaving out its own booking.

@@ -463,6 +463,9 @@ pub fn run(
   :script_failed
 }
 
+// No slot reaches past the last whole second that a Moment can hold.
+const end_of_time = Moment.from_seconds(576_460_752_303)
+
 pub fn book(
   folder: Path,
   collector: Str,
@@ -471,7 +474,7 @@ pub fn book(
   from: Moment?,
   within: Duration,
 ) -> Exit {
-  require within >= 0s
+  require duration > 0s and within >= 0s
   claim if succeeds { Store.save returned _ }
 
   // The one new booking is what was asked for, and is acceptable by facts that were read under the
@@ -482,11 +485,15 @@ pub fn book(
       and reading.is_same_hold(saving)
       and saved.bookings.get(facts.ledger.last_booking + 1) is some(added)
       and (every number, _ in saved.bookings { number <= facts.ledger.last_booking + 1 })
-      and is_slot(added.slot, collector, added.slot.window.from, duration)
-      and facts.now
-        <= (from else facts.now)
-        <= added.slot.window.from
-        <= (from else facts.now) + within
+      and added.slot.collector == collector
+      and added.slot.window.until
+        == min(added.slot.window.from + duration.round_up(1s), end_of_time)
+      and facts.now <= (from else facts.now)
+      and is_within(
+        added.slot.window.from,
+        from?.round_up(1s) else facts.now.round_down(1s),
+        within,
+      )
       and slots.is_acceptable(facts, added.slot)
   }
 
@@ -494,12 +501,14 @@ pub fn book(
   facts = read_facts(folder, locked)
   facts.map.expect_collector(collector, "the command")
   expect_known_bookings(facts)
-  first = from else facts.now
-  if first < facts.now { fail error.other("--from is in the past") }
+  if (from else facts.now) < facts.now { fail error.other("--from is in the past") }
+  first = from?.round_up(1s) else facts.now.round_down(1s)
+  last = min(first + within, end_of_time - 1s)
+  length = duration.round_up(1s)
 
   // If there's no slot to be had, judging the first one says why.
-  start = search.earliest_start(facts, collector, duration, first, first + within) else first
-  slot = Slot { collector, window: Window { from: start, until: start + duration } }
+  start = search.earliest_start(facts, collector, length, first, last, 1s) else first
+  slot = Slot { collector, window: Window { from: start, until: min(start + length, end_of_time) } }
   expect_acceptable(facts, slot)
   var recorded = take facts.ledger
   number = recorded.book(Booking { slot, reason }, facts.now)
@@ -508,6 +517,10 @@ pub fn book(
   _ = take locked
   report.print("{number} {report.format_time(start)} {report.format_time(slot.window.until)}")
   :ok
+}
+
+spec fn is_within(start: Moment, first: Moment, within: Duration) -> Bool {
+  first <= start <= first + within
 }
 
 // It doesn't read the map, which the booking's collector may have left.

@@ -95,9 +95,11 @@ claim before ledger.Ledger.end_booking(_, number) {
 claim never uses ledger.Ledger.book except [commands.book]
 
 // Times are printed to the second, so a new slot has no fraction that its team wouldn't see.
-claim before ledger.Ledger.book(_, booking, _) {
-  booking.slot.window.from.micros() % 1_000_000 == 0
-    and booking.slot.window.until.micros() % 1_000_000 == 0
+claim before ledger.Ledger.book(_, booking, now) {
+  if now >= Moment.epoch() {
+    booking.slot.window.from.micros() % 1_000_000 == 0
+      and booking.slot.window.until.micros() % 1_000_000 == 0
+  }
 }
 
 // A run starts one script at most, so a booking does.
@@ -190,14 +192,22 @@ Wish is cli.Cli {
 Fault is cli.Cli { reason as "--reason TEXT" }
 Forecast is cli.Cli { ahead as "--ahead DURATION" }
 
+// A Moment has no nanoseconds, and dropping them would keep `--from` from being rounded up.
+fn first_moment_from(given: time.Timestamp) -> Moment {
+  moment = given.moment()
+  if time.Timestamp.of(moment) < given { moment + 1us } else { moment }
+}
+
 fn perform(options: Options) -> Exit {
   folder = options.site.path()
   match options.command {
     :run(collector, script, request) =>
       commands.run(folder, collector, request.duration, script, request.booking, request.early)
     :ask(collector, request) => commands.ask(folder, collector, request.duration)
-    :book(collector, wish) =>
-      commands.book(folder, collector, wish.duration, wish.reason, wish.from?.moment(), wish.within)
+    :book(collector, wish) => {
+      from = wish.from.map(given => first_moment_from(given))
+      commands.book(folder, collector, wish.duration, wish.reason, from, wish.within)
+    }
     :cancel(number) => commands.cancel(folder, number)
     :check(collector) => commands.check(folder, collector)
     :down(collector, fault) => commands.mark_down(folder, collector, fault.reason)

@@ -1,7 +1,6 @@
 // The wording of what the commands print.
 import io
 import printf
-import time
 import ./coverage { PowerCuts, Shortage, Substation, Window }
 import ./ledger { Booking, Outage, Slot }
 import ./slots { Facts, Obstacle }
@@ -14,9 +13,7 @@ pub fn tell(message: Str) { io.print_error("safe-offline: {message}") }
 pub fn print(line: Str) { Console.print(printf.replace_control_chars(line)) }
 
 // Times are shown in UTC, to the second.
-pub fn format_time(moment: Moment) -> Text {
-  time.format(moment.round_down(1s)).replace(".000Z", "Z")
-}
+pub fn format_time(moment: Moment) -> Text { "{moment.round_down(1s)}".replace(".000Z", "Z") }
 
 // Names a substation that is or would be short, and says why each missing collector doesn't count.
 // `requested` is the collector that someone is asking to take offline, and `booked` has the

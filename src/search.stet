@@ -13,15 +13,21 @@ const tick = 1us
 // The starts from `from` until just before `until`, which may be none.
 data Starts { from: Moment, until: Moment }
 
-// `first` and `last` are both allowed as starts, and mustn't be past.
+// The starts are the multiples of `step` from `first` to `last`, inclusive. `first` is one of them,
+// and may be past, so long as a slot from there hasn't ended.
 pub fn earliest_start(
   facts: Facts,
   collector: Str,
   duration: Duration,
   first: Moment,
   last: Moment,
+  step: Duration,
 ) -> Moment? {
+  require step > 0s
   claim if result is some(start) { first <= start <= last }
+  claim if result is some(start) {
+    start == first or any end: Moment { start == end.round_up(step) }
+  }
 
   wanted = Window { from: first, until: last + tick }
   var ruled_out = List<Starts>()
@@ -41,7 +47,9 @@ pub fn earliest_start(
 
   var start = first
   for starts in ruled_out.sorted_by(starts => starts.from) {
-    if starts.from <= start { start = max(start, starts.until) }
+    invariant first <= start and (start == first or any end: Moment { start == end.round_up(step) })
+
+    if starts.from <= start { start = max(start, starts.until.round_up(step)) }
   }
 
   if start < wanted.until { start } else { none }

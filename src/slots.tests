@@ -135,15 +135,25 @@ test "the search finds the first start that the model accepts" (
   within: Tick,
 ) {
   facts = model.facts()
+  step = each(1, 3)  // This many ticks stand for a second.
+  ticks = length.round_up(step)
   for name in Name.all {
     starts = List.filled_by(30, tick => tick).filter(from => {
-      model.is_acceptable(Plan { name, from, until: from + length })
+      from % step == 0 and model.is_acceptable(Plan { name, from, until: from + ticks })
     })
 
-    for first in model.now..18 {
+    for first in model.now / step * step..18 {
+      if first % step != 0 { continue }
       last = first + within
-      expect search.earliest_start(facts, name.name, 1us * length, moment(first), moment(last))
-        == starts.first_where(from => first <= from <= last).map(from => moment(from))
+      found = search.earliest_start(
+        facts,
+        name.name,
+        1us * ticks,
+        moment(first),
+        moment(last),
+        1us * step,
+      )
+      expect found == starts.first_where(from => first <= from <= last).map(from => moment(from))
     }
   }
 }
