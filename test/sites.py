@@ -1,0 +1,44 @@
+# What the scripts share: a small site whose collectors are real processes.
+import json, os, signal, subprocess, time
+
+PROGRAM = os.environ["PROGRAM"]
+
+
+def write_script(path, text):
+    with open(path, "w") as file:
+        file.write(f"#!/bin/sh\n{text}\n")
+    os.chmod(path, 0o755)
+
+
+def make_site(folder, checks, cuts={}):
+    """Orlando requires one of the collectors."""
+    os.makedirs(folder)
+    collectors = {name: {"check": check} for name, check in checks.items()}
+    substations = {"Orlando": {"required": 1, "collectors": list(checks)}}
+    with open(f"{folder}/coverage.json", "w") as file:
+        json.dump({"collectors": collectors, "substations": substations}, file)
+    with open(f"{folder}/power-cuts.json", "w") as file:
+        json.dump(cuts, file)
+    expect(0, folder, "init")
+
+
+def tool(*words):
+    return subprocess.run([PROGRAM, *map(str, words)], capture_output=True, text=True, timeout=60)
+
+
+def expect(exit_code, *words):
+    result = tool(*words)
+    assert result.returncode == exit_code, (words, result.returncode, result.stderr)
+    return result
+
+
+def is_down(site, name):
+    return f"{name} is down since" in expect(0, site, "status").stdout
+
+
+def eventually(condition):
+    deadline = time.monotonic() + 30
+    while not (found := condition()):
+        assert time.monotonic() < deadline, "it never happened"
+        time.sleep(0.01)
+    return found
