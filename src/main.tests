@@ -1359,6 +1359,37 @@ test "wherever a run is held up, it's called early just if it's granted before i
   })
 }
 
+test "wherever a run is held up, its script starts in the time that was granted, or never" {
+  run_as_written()
+  set_time_limit(120s)
+  with_site(() => {
+    request = each("", "--booking 1", "--booking 1 --early")
+    if request != "" {
+      expect book("a", if request.contains("early") { 1h } else { 1s }, "1h").exit_code == 0
+      wait(1s)
+    }
+
+    (length, delay, is_too_long) = each(("30m", 4s, false), ("30m", 5s, true), ("3s", 3s, true))
+    operation = each(1..=120)
+    (outcome, was_granted) = sim.pause_at_file_operation(
+      operation,
+      10s,
+      () => tool("run a --for {length} {request} -- fail"),
+      _ => {
+        is_granted = Exec.calls.is_empty() and recorded().outages.has("a")
+        wait(delay)
+        is_granted
+      },
+    )
+
+    if operation == 120 { expect was_granted is none }
+    if was_granted == true and is_too_long { expect Exec.calls.is_empty() }
+    if was_granted is none or not is_too_long { expect Exec.calls == [["fail"]] }
+    expect outcome.stderr.contains("wasn't started") == Exec.calls.is_empty()
+    expect outcome.exit_code == 1 and is_down("a") and not is_booked(1)
+  })
+}
+
 test "an early run that's never able to start gives up as a booked run does" {
   with_site(() => {
     waiting = wait_to_start_early(report_fault_in_b)
