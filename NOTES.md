@@ -32,6 +32,7 @@ None.
     map, it keeps waiting, and runs in its slot at the latest.
 16. Every new slot starts and ends on a whole second, and the times that `book` prints are exactly
     the slot's.
+17. A script starts within five seconds of its grant and before it's due to end, or not at all.
 
 ## Other rules that a user would notice
 
@@ -39,6 +40,7 @@ None.
 - A substation that is short only blocks requests for its own collectors.
 - A script that fails or is interrupted isn't followed by a check, since it may have set off a reboot
   that is still to come. Someone has to run `check`.
+- A script that was too late to start has still used up its booking.
 - A script that is missing or isn't executable is rejected before any outage is recorded.
 - A script doesn't get the caller's descriptors above 2, so `<(…)` can't be one of its arguments.
 - A check whose command is interrupted or killed leaves the collector up or down, as it was.

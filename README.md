@@ -35,7 +35,7 @@ safe-offline example check jhb-1                           # jhb-1 is available 
 | Exit code | Meaning |
 |-|-|
 | 0 | Done |
-| 1 | The script failed or was interrupted. The collector stays down |
+| 1 | The script failed, was interrupted or was too late to start. The collector stays down |
 | 2 | A mistake in the command, a number that isn't a current booking, or a file that can't be read or saved. If the request was already granted, see `status` |
 | 3 | Refused, for lack of coverage or of time, or because the collector is booked or being worked on. Nothing was run or booked |
 | 4 | The check didn't pass. The collector counts as down |
@@ -110,6 +110,10 @@ Scripts and checks find the collector's name in `$SAFE_OFFLINE_COLLECTOR`. A scr
 wrapper's standard streams and working folder, but has no controlling terminal, so sudo and ssh
 can't ask for a password.
 
+A script starts within five seconds of its grant and before it's due to end, or never. If the
+wrapper is held up for longer, as by Ctrl-S or a full pipe, it says so and exits with 1, and the
+collector stays down until it's checked.
+
 A script has to wait for its own work, including a reboot that it sets off. Whatever it leaves
 running when it exits is left alone, so it may restart the collector. If the wrapper is interrupted
 or killed, the script and all that it started get SIGTERM, and SIGKILL ten seconds later. That's
@@ -168,6 +172,9 @@ Proved about a grant, for every map, schedule and record of outages:
 - A script only starts after its outage has been granted and saved. The script, the site, the
   collector and the length of time that's judged are those on the command line. That the record says
   correctly when the script is due, which later bookings rely on, is only tested.
+- A script is only started if the clock, read just before, is within five seconds of the grant and
+  before the end of the time that was judged. Nothing is printed or saved in between. The time that
+  the system then takes to start it isn't counted.
 - An unbooked request is only refused if its slot isn't acceptable, or its collector was found to be
   busy. With no bookings, and no script running on its collector, a slot that starts now is
   acceptable unless a substation really would be short.

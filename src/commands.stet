@@ -137,7 +137,7 @@ pub fn init(folder: Path) -> Exit {
 
 // A request that can be granted, with the collector's turn and the ledger to save. It borrows the
 // lock, so it can't keep the turn from other requests once the site is open to them.
-data Approval { locked: read Store, turn: Turn, proposed: Ledger, is_early: Bool }
+data Approval { locked: read Store, turn: Turn, proposed: Ledger, is_early: Bool, due: Moment }
 
 // Decides a request, and fails unless it can be granted. A booked one uses up its booking, and in
 // its slot it's judged without regard to any others.
@@ -220,7 +220,7 @@ fn approve(
     proof slots.safe_slot_has_coverage(facts, Slot { collector, window }, down, window)
   }
 
-  Approval { locked, turn, proposed, is_early }
+  Approval { locked, turn, proposed, is_early, due: window.until }
 }
 
 spec fn is_slot(slot: Slot, collector: Str, start: Moment, duration: Duration) -> Bool {
@@ -255,7 +255,10 @@ pub fn ask(folder: Path, collector: Str, duration: Duration) -> Exit {
   :ok
 }
 
-data Grant { turn: Turn, is_early: Bool }
+// A script starts this soon after its grant, or never.
+const max_start_delay = 5s
+
+data Grant { turn: Turn, is_early: Bool, start_by: Moment }
 
 // Decides a request and records its outage under one hold of the lock, so that the next request
 // is judged with this collector down.
@@ -271,6 +274,14 @@ fn grant(
   claim store.lock.calls.size <= 1
   claim if fails Refused(_) { Store.save never called }
   claim if fails { Store.save never called or Store.save failed _ }
+
+  // The script's chance to start ends with the time that was judged, or five seconds from a moment
+  // before the save.
+  claim after Store.save returned _ { Clock.now never called }
+  claim if succeeds {
+    (last read_facts returned facts and result.start_by <= facts.now + duration)
+      and (last Clock.now returned now and result.start_by <= now + 5s)
+  }
 
   // It's called early just if its booking hadn't begun.
   claim if succeeds {
@@ -332,8 +343,9 @@ fn grant(
 
   locked = store.lock(folder)
   approval = approve(folder, locked, collector, duration, script, booking, may_be_early)
+  start_by = min(Clock.now() + max_start_delay, approval.due)
   locked.save(approval.proposed)
-  Grant { turn: take approval.turn, is_early: approval.is_early }
+  Grant { turn: take approval.turn, is_early: approval.is_early, start_by }
 }
 
 // How often a waiting run looks again. It has to start within five seconds of becoming able to.
@@ -448,14 +460,14 @@ pub fn run(
 
   // Only the script's name is recorded, since its arguments may be secret.
   name = script[0]
-  Grant { turn, is_early } = match booking {
+  Grant { turn, is_early, start_by } = match booking {
     some(number) => grant_booked(folder, collector, duration, script, number, may_be_early)
     none => grant(folder, collector, duration, name, none, false)
   }
 
   early = if is_early { "starts early, and " } else { "" }
   tell("granted: {collector} {early}counts as down until it passes its check")
-  :failed(how) = programs.run_script(script, turn) else return check_health(folder, turn)
+  :failed(how) = programs.run_script(script, turn, start_by) else return check_health(folder, turn)
 
   // There's no check here. A script that died may have set off a reboot that is still to come.
   record(folder, collector, :script_failed(name, how))

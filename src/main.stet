@@ -14,17 +14,18 @@ import ./site
 import ./store { Store }
 
 // A script only starts once the outage that its command line asks for has been granted and saved.
-claim before programs.run_script(script, turn) {
+claim before programs.run_script(script, turn, start_by) {
   last cli.read<Options> returned options
     and options.command is :run(collector, words, request)
     and words == script
     and collector == turn.collector
-    and any commands.grant(folder, granted, duration, _, booking, may_be_early) returned _ {
+    and any commands.grant(folder, granted, duration, _, booking, may_be_early) returned grant {
       folder == options.site.path()
         and granted == collector
         and duration == request.duration
         and booking == request.booking
         and may_be_early == request.early
+        and start_by == grant.start_by
     }
 }
 
@@ -41,7 +42,7 @@ claim before programs.run_check {
 }
 
 claim before programs.run_check(_, turn, _) { was_taken(turn) }
-claim before programs.run_script(_, turn) { was_taken(turn) }
+claim before programs.run_script(_, turn, _) { was_taken(turn) }
 
 spec fn was_taken(turn: store.Turn) -> Bool {
   any Store.take_turn(_, collector) returned _ { collector == turn.collector }

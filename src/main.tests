@@ -520,8 +520,8 @@ test "whatever fails, no check is run beside a killed script's helper" {
   })
 }
 
-// Long enough for another command to finish, but not for the paused file operation to time out.
-const pause = 5s
+// Long enough for another command to finish, but not for a granted script to be too late to start.
+const pause = 4500ms
 
 test "of two requests that are safe only separately, exactly one is granted" {
   with_site(() => {

@@ -39,7 +39,8 @@ pub fn expect_runnable(script: [Text]) {
   exec.check_exists(command_of(script)) catch e { fail error.other("can't run {script[0]}: {e}") }
 }
 
-pub fn run_script(script: [Text], turn: Turn) -> Ending {
+// Unless it can be started before `start_by`, the script fails without running.
+pub fn run_script(script: [Text], turn: Turn, start_by: Moment) -> Ending {
   claim never uses programs except [exec.run, Exec.from_file]
   claim exec.run.calls.size <= 1
   claim before exec.run(command, start) {
@@ -59,6 +60,13 @@ pub fn run_script(script: [Text], turn: Turn) -> Ending {
   }
 
   claim before io.remove_tree { has_exited_with(0) }
+
+  // Printing and files can block for any length of time, so neither comes between the look at the
+  // clock and the start.
+  claim before exec.run { last Clock.now returned now and now < start_by }
+  claim before Turn.record_mark { Clock.now never called }
+  claim never uses files except [Turn.record_mark, Turn.forget_script, exec.run]
+  claim never uses Log except [exec.run]
 
   lock = match Exec.from_file(turn.script_lock.handle, 0) {
     :ok(descriptor) => descriptor
@@ -85,11 +93,13 @@ pub fn run_script(script: [Text], turn: Turn) -> Ending {
     limits: [mark],
   }
 
-  (status, _) = sockets.until_signal([:term, :int, :hup], grace * 3, () => {
+  (ended, _) = sockets.until_signal([:term, :int, :hup], grace * 3, () => {
+    if Clock.now() >= start_by { return none }
     stop = exec.StopOptions { grace }
-    (exec.run(command_of(script), options, stop: stop) catch e { e.result }).status
+    some((exec.run(command_of(script), options, stop: stop) catch e { e.result }).status)
   })
 
+  status = ended else return :failed("wasn't started, as it was too late for the time granted")
   if status is :exited(0) { turn.forget_script() }
   ending_of(status)
 }

@@ -37,7 +37,7 @@ def hold_up(site, blocked_stream, request, seconds, is_late):
     assert os.path.exists(f"{site}/ran") != is_late and is_down(site, "a") == is_late, site
     if is_late:
         said = b""
-        while b"granted\n" not in said.replace(b"\r", b""):
+        while b"stays down" not in said or not said.endswith(b"\n"):
             said += os.read(reader, 1 << 20)
         assert b"wasn't started" in said, said
         expect(0, site, "check", "a")
