@@ -1,6 +1,6 @@
 #!/usr/bin/env python3
 # Stops scripts that have started collectors. None may be killed and still count as available.
-import concurrent.futures, os, re, signal, subprocess, time
+import concurrent.futures, glob, os, re, signal, subprocess, time, traceback
 from sites import *
 
 # `./restart SITE/NAME` starts a collector, and `./restart SITE/NAME stubborn` one that ignores SIGTERM.
@@ -36,6 +36,20 @@ def new_site(site):
     make_site(site, {name: ["../probe"] for name in "abc"})
 
 
+def new_sites(site, is_same_site):
+    """Returns the site of the outer script."""
+    new_site(site)
+    if is_same_site:
+        return site
+    new_site(f"{site}-outer")
+    return f"{site}-outer"
+
+
+def write_exit(name, code):
+    with open(f"{name}.exit", "w") as file:
+        print(code, file=file)
+
+
 def start(site, line):
     """Runs a shell line as a's script, and returns the wrapper, its tracker and the script."""
     command = [PROGRAM, site, "run", "a", "--for", "1h", "--", "sh", "-c", f"{line}; ./linger {site}/a; exit"]
@@ -52,10 +66,21 @@ def release_all(site, name):
     return code == 0
 
 
-def released_as_wrapper_is_killed(site):
+def stop(how, wrapper, script):
+    if how == "script":
+        os.kill(script, signal.SIGKILL)
+    elif how == "Ctrl-C twice":
+        wrapper.send_signal(signal.SIGINT)
+        time.sleep(0.5)
+        wrapper.send_signal(signal.SIGINT)
+    else:
+        wrapper.send_signal(signal.Signals[how])
+
+
+def released_as_wrapper_is_lost(site, how, preamble):
     new_site(site)
-    wrapper, tracker, _ = start(site, f"./restart {site}/a stubborn")
-    wrapper.kill()
+    wrapper, tracker, script = start(site, f"{preamble}; ./restart {site}/a stubborn")
+    stop(how, wrapper, script)
     wrapper.wait()
     time.sleep(0.5)
     has_passed = release_all(site, "a")
@@ -63,7 +88,22 @@ def released_as_wrapper_is_killed(site):
     assert not has_passed and is_down(site, "a")
 
 
-cases = [(released_as_wrapper_is_killed,)]
+def released_inside_another_script(site, is_same_site):
+    outer_site = new_sites(site, is_same_site)
+    wrapper, _, _ = start(outer_site, f"$PROGRAM {site} run b --for 1m -- sh -c './restart {site}/b; false'")
+    assert not release_all(site, "b")
+
+    # Once that script has exited, nothing can stop what it left.
+    write_exit(f"{outer_site}/a", 1)
+    assert wrapper.wait() == 1 and release_all(site, "b") and is_running(read_pid(f"{site}/b.pid"))
+
+
+# A script may give up its lock, its mark or both before it starts a collector.
+preambles = ["true", "exec 3<&-", "ulimit -f unlimited", "exec 3<&-; ulimit -f 1000"]
+cases = [
+    *[(released_as_wrapper_is_lost, how, preamble) for how in ["SIGKILL", "Ctrl-C twice"] for preamble in preambles],
+    *[(released_inside_another_script, is_same_site) for is_same_site in [True, False]],
+]
 
 
 def play(number):
@@ -71,14 +111,16 @@ def play(number):
     site = f"site{number}"
     try:
         scene(site, *arguments)
-    except BaseException as problem:
-        problem.add_note(f"{site}: {scene.__name__} {arguments}")
-        raise
+    except Exception as problem:
+        raise AssertionError(f"{site}: {scene.__name__} {arguments}") from problem
     finally:
-        for name in os.listdir(site):
-            if name.endswith((".pid", ".script")) and is_running(pid := read_pid(f"{site}/{name}")):
+        for path in glob.glob(f"{site}/*.pid") + glob.glob(f"{site}/*.script") + glob.glob(f"{site}-outer/*.script"):
+            if is_running(pid := read_pid(path)):
                 os.kill(pid, signal.SIGKILL)
 
 
 with concurrent.futures.ThreadPoolExecutor(len(cases)) as pool:
-    list(pool.map(play, range(len(cases))))
+    problems = [played.exception() for played in [pool.submit(play, number) for number in range(len(cases))]]
+for problem in filter(None, problems):
+    traceback.print_exception(problem)
+assert not any(problems), f"{len(cases) - problems.count(None)} of {len(cases)} failed"
