@@ -33,6 +33,7 @@ None.
 16. Every new slot starts and ends on a whole second, and the times that `book` prints are exactly
     the slot's.
 17. A script starts within five seconds of its grant and before it's due to end, or not at all.
+18. What's released keeps running: stopping a script never kills it.
 
 ## Other rules that a user would notice
 
@@ -46,7 +47,8 @@ None.
 - A check whose command is interrupted or killed leaves the collector up or down, as it was.
 - A collector has one script or check at a time. A second is refused, and only a booked run waits.
 - `release` is refused while a wrapper or a check is running, and if it leaves out a process that
-  has the script's mark or its lock.
+  has the script's mark or its lock. It's also refused while the script is being stopped, and until
+  any script that it ran inside has ended.
 - If there's a real limit on file size, a script's mark lowers it by up to 0.1%.
 - A script's mark is only looked for in this /proc. With `hidepid`, or from another container, only
   the lock shows that another user's script has left something running.

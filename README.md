@@ -130,6 +130,8 @@ A collector that the script restarted then looks like unfinished work too, as it
 is killed just as its script exits. The refusal lists the processes. Once you're sure that they're
 only daemons, name them all in `release`, and run `check`. They keep running. Run `release` as root
 if they belong to several users, since nobody else can see which of another user's have the lock.
+It's refused with 3 while a tracker could still stop them, which is for up to ten seconds after the
+wrapper is killed, and for as long as a script that this one ran inside is running.
 
 ## Limits
 

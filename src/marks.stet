@@ -20,6 +20,18 @@ pub fn new(limit: exec.ResourceLimit) -> exec.ResourceLimit {
   exec.ResourceLimit { ..limit, soft: max(limit.soft - 1 - Random.below(limit.soft / 1024), 0) }
 }
 
+// Given the /proc/PID/limits of a process and of its child, whether the child has been marked.
+pub fn adds_mark(parent_limits: [u8], child_limits: [u8]) -> Bool {
+  file_size_limit(parent_limits) is some(limit)
+    and file_size_limit(child_limits) is some(mark)
+    and limit / 2 < mark < limit
+}
+
+fn file_size_limit(limits: [u8]) -> Int? {
+  soft = try field(limits, "Max file size")
+  if soft == "unlimited" { unix.unlimited } else { soft.to_int() }
+}
+
 // The site is locked during a search, so it can't go on forever.
 const max_rounds = 1000
 

@@ -102,6 +102,8 @@ pub fn describe_busy(collector: Str, busy: Busy) -> Text {
       if pids.is_empty() { return state }
       "{state} ({pids.map(pid => "{pid}").join(" ")}). If they're only daemons, run release"
     }
+    :tracked =>
+      "{collector} may yet be stopped along with a script, so try again once that has ended"
   }
 }
 

@@ -5,6 +5,7 @@ import io
 import json
 import ./ledger { Ledger }
 import ./marks
+import ./trackers
 
 // Holds the site's lock until it's dropped. It's the only way to reach the ledger, so nobody else
 // can change that between a load and a save. Don't keep one while another program runs.
@@ -122,7 +123,8 @@ pub type Turn {
 
 // Why a collector's turn can't be taken: another command has it, or a script has left processes
 // without being seen to succeed. Another user's is only listed if it has the script's mark.
-pub type Busy = taken | left_running(pids: List<Int>)
+// `tracked` means that the collector's processes may yet be stopped along with a script.
+pub type Busy = taken | left_running(pids: List<Int>) | tracked
 
 fn Store.turn_folder(self, collector: Str) -> Path { "{@folder}/{collector}.turn" }
 fn Store.script_folder(self, collector: Str) -> Path { "{@folder}/{collector}.script" }
@@ -197,11 +199,13 @@ pub fn Turn.record_mark(self, mark: Int, inherited: Int) {
 pub fn Turn.forget_script(self) { io.remove_tree(@script_folder, durable: false) }
 
 // Does what `forget_script` would have, had the script been seen to succeed. Only a person can tell
-// a daemon from unfinished work, so it fails unless all that was left running is named.
+// a daemon from unfinished work, so it fails unless all that was left running is named. It also
+// fails while a tracker is above any of that, since a tracker spares nothing.
 pub fn Store.release(self, collector: Str, daemons: [Int]) {
   _turn = @take_turn(collector) catch Busy(busy) {
     :left_running(pids) = busy else fail busy
     if pids.is_empty() or not pids.all(pid => daemons.has(pid)) { fail busy }
+    if pids.any(pid => not trackers.around(pid).is_empty()) { fail Busy.tracked }
     io.remove_tree(@script_folder(collector), durable: false)
     return
   }

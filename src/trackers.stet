@@ -1,0 +1,70 @@
+// Finds the trackers that could still stop a process.
+//
+// A script's tracker adopts whatever the script's processes orphan, so it stays above them all
+// until it exits. If the script is stopped, it kills them all first.
+import io
+import ./marks
+
+// The start time tells it from a later process that has the same ID.
+pub data Tracker { pid: Int, start_time: Int }
+
+// Returns the trackers of scripts that are above this process, or are this process, of any site.
+pub fn around(pid: Int) -> List<Tracker> {
+  var found = List<Tracker>(), child = pid
+  for process in ancestry(pid) {
+    if tracks_script(process.pid, child) {
+      found.push(Tracker { pid: process.pid, start_time: process.start_time })
+    }
+
+    child = process.pid
+  }
+
+  found
+}
+
+// Any Stet program can have trackers, but only a script's has its lock, and a child with its mark.
+// The lock is hidden from other users, and the mark can be lost, so either will do.
+fn tracks_script(pid: Int, child: Int) -> Bool {
+  read_file(pid, "/proc/{pid}/cmdline") is some(words) and words.starts_with("stet-exec\0") and {
+    (read_file(pid, "/proc/{pid}/fdinfo/3") is some(details) and details.contains("FLOCK"))
+      or (read_file(pid, "/proc/{pid}/limits") is some(outer)
+        and read_file(child, "/proc/{child}/limits") is some(inner)
+        and marks.adds_mark(outer, inner))
+  }
+}
+
+data Entry { pid: Int, parent: Int, start_time: Int }
+
+// This process, its parent and so on, for as far as they can be seen.
+fn ancestry(pid: Int) -> List<Entry> {
+  var line = List<Entry>(), next = pid
+  while next > 0 {
+    if look_up(next) is some(process) {
+      line.push(process)
+      next = process.parent
+      continue
+    }
+
+    // Unless it's hidden, it has just ended, and its child has a new parent.
+    if not (line.last() is some(child) and look_up(child.pid)?.parent != next) { break }
+    next = (line.pop() else panic("it has a last")).pid
+  }
+
+  line
+}
+
+fn look_up(pid: Int) -> Entry? {
+  stat = try read_file(pid, "/proc/{pid}/stat")
+
+  // They follow the program's name, which is in parentheses and may have anything in it.
+  fields = (try stat.cut_last(')').1).words().list()
+  Entry { pid, parent: try fields.get(1)?.to_int(), start_time: try fields.get(19)?.to_int() }
+}
+
+// Returns none if the process has gone, or keeps this file from this user.
+fn read_file(pid: Int, file: Path) -> List<u8>? {
+  io.read(file) catch e {
+    if not (e.reason is :missing | :denied) and io.exists("/proc/{pid}") { fail e }
+    none
+  }
+}
