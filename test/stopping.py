@@ -98,11 +98,22 @@ def released_inside_another_script(site, is_same_site):
     assert wrapper.wait() == 1 and release_all(site, "b") and is_running(read_pid(f"{site}/b.pid"))
 
 
+def restored_inside_a_stopped_script(site):
+    new_site(site)
+    wrapper, _, _ = start(site, f"$PROGRAM {site} run b --for 10m -- ./restart {site}/b")
+    assert not is_down(site, "b")
+    wrapper.terminate()
+    assert wrapper.wait() == 1 and not is_running(read_pid(f"{site}/b.pid"))
+    assert "Orlando dark" in expect(3, site, *"run c --for 1h -- true".split()).stderr
+    assert is_down(site, "b")
+
+
 # A script may give up its lock, its mark or both before it starts a collector.
 preambles = ["true", "exec 3<&-", "ulimit -f unlimited", "exec 3<&-; ulimit -f 1000"]
 cases = [
     *[(released_as_wrapper_is_lost, how, preamble) for how in ["SIGKILL", "Ctrl-C twice"] for preamble in preambles],
     *[(released_inside_another_script, is_same_site) for is_same_site in [True, False]],
+    (restored_inside_a_stopped_script,),
 ]
 
 
