@@ -1,5 +1,5 @@
 # What the scripts share: a small site whose collectors are real processes.
-import json, os, signal, subprocess, time
+import json, os, subprocess, time
 
 PROGRAM = os.environ["PROGRAM"]
 
@@ -10,15 +10,15 @@ def write_script(path, text):
     os.chmod(path, 0o755)
 
 
-def make_site(folder, checks, cuts={}):
-    """Orlando requires one of the collectors."""
+def make_site(folder, checks):
+    """Orlando requires one of the first three collectors."""
     os.makedirs(folder)
     collectors = {name: {"check": check} for name, check in checks.items()}
-    substations = {"Orlando": {"required": 1, "collectors": list(checks)}}
+    substations = {"Orlando": {"required": 1, "collectors": list(checks)[:3]}}
     with open(f"{folder}/coverage.json", "w") as file:
         json.dump({"collectors": collectors, "substations": substations}, file)
     with open(f"{folder}/power-cuts.json", "w") as file:
-        json.dump(cuts, file)
+        file.write("{}")
     expect(0, folder, "init")
 
 

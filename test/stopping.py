@@ -8,7 +8,9 @@ write_script("restart", """\
 if [ "${2-}" ]; then handling=--ignore-signal=TERM; else handling=--default-signal=TERM; fi
 setsid env $handling sh -c "echo \\$\\$ > $1.new; mv $1.new $1.pid; exec sleep 100" < /dev/null > /dev/null 2>&1 &
 until grep -qsx $! $1.pid; do sleep 0.01; done""")
-write_script("probe", "grep -qs '^State:[^Z]*$' /proc/$(cat $SAFE_OFFLINE_COLLECTOR.pid)/status")
+write_script("probe", """\
+[ ! -e probe ] || exec ./probe
+grep -qs '^State:[^Z]*$' /proc/$(cat $SAFE_OFFLINE_COLLECTOR.pid)/status""")
 
 # `./linger NAME` keeps a script going until there's a file NAME.exit, which has its exit code.
 write_script("linger", """\
@@ -33,7 +35,7 @@ def parent_of(pid):
 
 
 def new_site(site):
-    make_site(site, {name: ["../probe"] for name in "abc"})
+    make_site(site, {name: ["../probe"] for name in "abcd"})
 
 
 def new_sites(site, is_same_site):
@@ -98,14 +100,90 @@ def released_inside_another_script(site, is_same_site):
     assert wrapper.wait() == 1 and release_all(site, "b") and is_running(read_pid(f"{site}/b.pid"))
 
 
-def restored_inside_a_stopped_script(site):
-    new_site(site)
-    wrapper, _, _ = start(site, f"$PROGRAM {site} run b --for 10m -- ./restart {site}/b")
+# The ways in which a script can come to have b's process among its own, with b available.
+restart_b = "$PROGRAM {site} run b --for 10m -- ./restart {site}/b {manner}"
+restorations = {
+    "run": restart_b,
+    "run twice": f"{restart_b}; kill -9 $(cat {{site}}/b.pid); {restart_b}",
+    "run inside a third": f"$PROGRAM {{site}} run d --for 10m -- sh -c '{restart_b}; ./restart {{site}}/d'",
+    "run, ignoring SIGTERM": f"(trap '' TERM; {restart_b})",
+    "run, without the mark": f"ulimit -f unlimited; exec 3<&-; {restart_b}",
+    "check": "$PROGRAM {site} down b --reason x; ./restart {site}/b {manner}; $PROGRAM {site} check b",
+    "check from outside": f"{restart_b}; $PROGRAM {{site}} down b --reason x",
+}
+
+
+def restore_inside(site, is_same_site, way, manner=""):
+    outer_site = new_sites(site, is_same_site)
+    processes = start(outer_site, restorations[way].format(site=site, manner=manner))
+    if way == "check from outside":
+        expect(0, site, "check", "b")
     assert not is_down(site, "b")
-    wrapper.terminate()
-    assert wrapper.wait() == 1 and not is_running(read_pid(f"{site}/b.pid"))
-    assert "Orlando dark" in expect(3, site, *"run c --for 1h -- true".split()).stderr
+    return outer_site, read_pid(f"{site}/b.pid"), *processes
+
+
+def restored_and_stopped(site, is_same_site, way, how, manner):
+    outer_site, daemon, wrapper, tracker, script = restore_inside(site, is_same_site, way, manner)
+    stop(how, wrapper, script)
+    if manner == "stubborn":
+        # It would pass its check, but is about to be killed.
+        eventually(lambda: is_down(site, "b"))
+        expect(3, site, "check", "b")
+        expect(3, site, *"run b --for 1m -- true".split())
+    eventually(lambda: not is_running(daemon))
     assert is_down(site, "b")
+    wrapper.wait()
+    eventually(lambda: not is_running(tracker))
+    if is_same_site:
+        assert "Orlando dark" in expect(3, site, *"run c --for 1h -- true".split()).stderr
+
+    # Neither a later script on a nor a check that's cut short brings b back. A pass does, for good.
+    subprocess.run(["./restart", f"{outer_site}/a"], check=True)
+    expect(0, outer_site, "check", "a")
+    write_script(f"{site}/probe", "kill -9 $(ps -o ppid= -p $PPID)")
+    expect(-signal.SIGKILL, site, "check", "b")
+    os.remove(f"{site}/probe")
+    assert is_down(site, "b")
+    subprocess.run(["./restart", f"{site}/b"], check=True)
+    expect(0, site, "check", "b")
+    assert not is_down(site, "b")
+
+
+def restored_and_left_running(site, is_same_site, way, exit_code):
+    outer_site, daemon, wrapper, _, _ = restore_inside(site, is_same_site, way)
+    subprocess.run(["./restart", f"{outer_site}/a"], check=True)
+    write_exit(f"{outer_site}/a", exit_code)
+    while wrapper.poll() is None:
+        assert not is_down(site, "b")
+    assert wrapper.returncode == exit_code and is_running(daemon)
+
+    # The program leaves nothing running, and what becomes of a's next script is nothing to b.
+    eventually(lambda: subprocess.run(["pgrep", "-f", f"^safe-offline {site} "], stdout=subprocess.DEVNULL).returncode)
+    assert tool(outer_site, "check", "a").returncode == 0 or release_all(outer_site, "a")
+    expect(1, outer_site, "run", "a", "--for", "1m", "--", "sh", "-c", "kill -9 $$")
+    assert is_running(daemon) and not is_down(site, "b")
+
+
+def only_checked_inside(site):
+    new_site(site)
+    subprocess.run(["./restart", f"{site}/b"], check=True)
+    wrapper, _, _ = start(site, f"$PROGRAM {site} check b")
+    wrapper.terminate()
+    assert wrapper.wait() == 1 and not is_down(site, "b")
+
+
+def restored_again_after_a_stop(site):
+    """d's script is stopped, and takes b with it. The script around both then restores b."""
+    new_site(site)
+    restart = restart_b.format(site=site, manner="")
+    wrapper, _, _ = start(
+        site,
+        f"$PROGRAM {site} run d --for 10m -- sh -c '{restart}; kill -9 $$'; "
+        f"$PROGRAM {site} status > {site}/status; ./restart {site}/d; $PROGRAM {site} check d; {restart}",
+    )
+    assert "b is down" in open(f"{site}/status").read() and not is_down(site, "b")
+    wrapper.terminate()
+    assert wrapper.wait() == 1 and is_down(site, "b") and is_down(site, "d")
 
 
 # A script may give up its lock, its mark or both before it starts a collector.
@@ -113,7 +191,17 @@ preambles = ["true", "exec 3<&-", "ulimit -f unlimited", "exec 3<&-; ulimit -f 1
 cases = [
     *[(released_as_wrapper_is_lost, how, preamble) for how in ["SIGKILL", "Ctrl-C twice"] for preamble in preambles],
     *[(released_inside_another_script, is_same_site) for is_same_site in [True, False]],
-    (restored_inside_a_stopped_script,),
+    *[
+        (restored_and_stopped, True, "run", how, manner)
+        for how in ["SIGINT", "SIGTERM", "SIGHUP", "SIGKILL", "script"]
+        for manner in ["", "stubborn"]
+    ],
+    *[(restored_and_stopped, True, way, how, "") for way in list(restorations)[1:] for how in ["SIGTERM", "SIGKILL"]],
+    *[(restored_and_stopped, False, "run", "script", manner) for manner in ["", "stubborn"]],
+    *[(restored_and_left_running, True, way, code) for way in ["run", "run inside a third"] for code in [0, 1]],
+    (restored_and_left_running, False, "run", 0),
+    (only_checked_inside,),
+    (restored_again_after_a_stop,),
 ]
 
 
