@@ -33,7 +33,8 @@ None.
 16. Every new slot starts and ends on a whole second, and the times that `book` prints are exactly
     the slot's.
 17. A script starts within five seconds of its grant and before it's due to end, or not at all.
-18. What's released keeps running: stopping a script never kills it.
+18. Stopping a script never kills a collector that counts as available because a run inside it
+    restored it, or because it was released and checked.
 
 ## Other rules that a user would notice
 
@@ -45,6 +46,10 @@ None.
 - A script that is missing or isn't executable is rejected before any outage is recorded.
 - A script doesn't get the caller's descriptors above 2, so `<(…)` can't be one of its arguments.
 - A check whose command is interrupted or killed leaves the collector up or down, as it was.
+- When a script is stopped, each collector that was run inside it, or checked there while down,
+  counts as down, even if none of its processes was killed. `status` dates that from the inner command.
+- Such a collector can't be checked or run until the scripts that were around it have ended, except
+  from inside them. That's refused with 3. A check that was under way exits with 4.
 - A collector has one script or check at a time. A second is refused, and only a booked run waits.
 - `release` is refused while a wrapper or a check is running, and if it leaves out a process that
   has the script's mark or its lock. It's also refused while the script is being stopped, and until

@@ -126,7 +126,12 @@ to matter. One that has lost both, as it may under sudo, is missed. So is work t
 another program, such as systemd or sshd. To take two collectors offline at once, a script can run
 the wrapper again. What that starts is known as part of both scripts, if they're of the same site.
 
-A collector that the script restarted then looks like unfinished work too, as it does if the wrapper
+A collector that's restored inside another script, of any site, counts as available at once. But if
+that script is stopped, the collector is stopped with it, and counts as down until it passes a new
+check. To notice that, the inner wrapper leaves a process, `safe-offline SITE witness`, which is
+stopped along with the rest, or else ends when the outer script does.
+
+After a failure, a collector that the script restarted looks like unfinished work too, as it does if the wrapper
 is killed just as its script exits. The refusal lists the processes. Once you're sure that they're
 only daemons, name them all in `release`, and run `check`. They keep running. Run `release` as root
 if they belong to several users, since nobody else can see which of another user's have the lock.

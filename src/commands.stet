@@ -10,7 +10,8 @@ import ./report { tell }
 import ./search
 import ./site { CoverageMap }
 import ./slots { Facts }
-import ./store { Busy, Store, Turn }
+import ./store { Busy, Store, Tie, Turn }
+import ./trackers
 
 pub table Exit  | code: u8 {
   ok            | 0
@@ -245,7 +246,13 @@ pub fn ask(folder: Path, collector: Str, duration: Duration) -> Exit {
   claim if fails Refused(_) { approve failed Refused(_) }
 
   // It saves nothing. All that it may make is the empty folders that are locks.
-  claim never uses files except [files.read, store.lock, Store.take_turn, Store.is_taken]
+  claim never uses files except [
+    files.read,
+    store.lock,
+    Store.take_turn,
+    Store.is_taken,
+    Store.broken_ties,
+  ]
 
   locked = store.lock(folder)
   approval = approve(folder, locked, collector, duration, "", none, false)
@@ -465,6 +472,7 @@ pub fn run(
     none => grant(folder, collector, duration, name, none, false)
   }
 
+  renew_ties(folder, turn)
   early = if is_early { "starts early, and " } else { "" }
   tell("granted: {collector} {early}counts as down until it passes its check")
   :failed(how) = programs.run_script(script, turn, start_by) else return check_health(folder, turn)
@@ -588,7 +596,37 @@ pub fn check(folder: Path, collector: Str) -> Exit {
   }
 
   _ = take locked
+  renew_ties(folder, turn)
   check_health(folder, turn)
+}
+
+// Call this before working on a collector. Its broken ties give way to a saved outage, and if it's
+// down, it's tied to each script that this command is inside.
+fn renew_ties(folder: Path, turn: Turn) {
+  around = trackers.around_self()
+  if around.is_empty() and turn.broken_ties.is_empty() { return }
+
+  locked = store.lock(folder)
+  recorded = locked.load()
+  if not recorded.outages.has(turn.collector) { return }
+  locked.save(recorded)
+  for tie in turn.broken_ties { locked.untie(tie) }
+
+  ties = around.map(tracker => Tie { collector: turn.collector, tracker })
+  locks = ties.map(tie => locked.tie(tie))
+  _ = take locked
+  for index, tie in ties {
+    if locks[index] is some(held) { programs.start_witness(folder, tie, held) }
+  }
+}
+
+// It inherits the tie's lock, and keeps it until it ends.
+pub fn witness(folder: Path, tie: Tie) -> Exit {
+  if not programs.outlives(tie.tracker) { return :script_failed }
+  locked = store.lock(folder)
+  if locked.broken_ties().has(tie) { fail error.other("only run and check may start a witness") }
+  locked.untie(tie)
+  :ok
 }
 
 // Runs the collector's check, and records what it found.
@@ -621,7 +659,9 @@ fn check_health(folder: Path, turn: Turn) -> Exit {
   map.expect_collector(name, "the command")
   revision = store.lock(folder).load().revision(name)
   match programs.run_check(folder, turn, map.collectors[name]) {
-    :succeeded => if restore(folder, name, revision) {
+    :succeeded => if has_broken_tie(folder, name) {
+      tell("{name} stays down, since it may have been stopped along with a script")
+    } else if restore(folder, name, revision) {
       tell("{name} passed its check, and counts as available")
       return :ok
     } else {
@@ -634,6 +674,10 @@ fn check_health(folder: Path, turn: Turn) -> Exit {
   }
 
   :check_failed
+}
+
+fn has_broken_tie(folder: Path, collector: Str) -> Bool {
+  store.lock(folder).broken_ties().any(tie => tie.collector == collector)
 }
 
 // The latest save has a new outage for this collector.
@@ -664,7 +708,7 @@ fn restore(folder: Path, collector: Str, checked: Int?) -> Bool {
 
 pub fn status(folder: Path, ahead: Duration) -> Exit {
   // It saves nothing. All that it may make is the empty folders that are locks.
-  claim never uses files except [files.read, store.lock, Store.is_taken]
+  claim never uses files except [files.read, store.lock, Store.is_taken, Store.broken_ties]
 
   for line in status_lines(folder, ahead) { report.print(line) }
   :ok

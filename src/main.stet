@@ -11,7 +11,8 @@ import ./ledger
 import ./programs
 import ./report { tell }
 import ./site
-import ./store { Store }
+import ./store { Store, Tie }
+import ./trackers { Pid, Tracker }
 
 // A script only starts once the outage that its command line asks for has been granted and saved.
 claim before programs.run_script(script, turn, start_by) {
@@ -49,7 +50,14 @@ spec fn was_taken(turn: store.Turn) -> Bool {
 }
 
 claim never uses io.remove_tree except [programs.run_script, commands.release]
-claim never uses programs except [programs.expect_runnable, programs.run_script, programs.run_check]
+
+claim never uses programs except [
+  programs.expect_runnable,
+  programs.run_script,
+  programs.run_check,
+  programs.start_witness,
+  programs.outlives,
+]
 
 // The ledger is always that of the site on the command line, and so is the check.
 claim before store.lock(folder) { is_site(folder) }
@@ -73,6 +81,16 @@ claim before Store.save(_, saved) {
       saved.outages.has(name)
         or (last programs.run_check(_, turn, _) returned :succeeded and turn.collector == name)
     })
+}
+
+// A tie is only removed if it isn't broken, or once its collector's outage has been saved.
+claim before Store.untie(untying, tie) {
+  (last Store.broken_ties(looking) returned broken
+      and looking.is_same_hold(untying)
+      and not broken.has(tie))
+    or (last Store.save(saving, saved) returned _
+      and saving.is_same_hold(untying)
+      and saved.outages.has(tie.collector))
 }
 
 // No command drops a booking, unless its command line cancels or uses it, or it's past its end.
@@ -124,7 +142,9 @@ claim never uses files except [
   io.File.lock,
   io.make_folders,
   io.remove_tree,
+  Store.untie,
   exec.run,
+  exec.start_detached,
 ]
 
 claim before io.remove_tree(removed, _) {
@@ -147,6 +167,7 @@ type Command =
   | release(collector: Text, pids: Pids)  // say that a script left only these daemons
   | status(Forecast)  // list the outages and bookings, and warn of shortages
   | init  // start the record of outages, for a new site or after it was lost
+  | witness(collector: Text, pid: Pid, start_time: Int)  // only for this program's own use
 
 data Request {
   duration: Length,  // how long the script and the health check may take, such as 45m
@@ -215,6 +236,8 @@ fn perform(options: Options) -> Exit {
     :release(collector, pids) => commands.release(folder, collector, pids)
     :status(forecast) => commands.status(folder, forecast.ahead)
     :init => commands.init(folder)
+    :witness(collector, pid, start_time) =>
+      commands.witness(folder, Tie { collector, tracker: Tracker { pid, start_time } })
   }
 }
 

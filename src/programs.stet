@@ -2,10 +2,13 @@
 import error
 import exec
 import io
+import net
 import sockets
+import tasks
 import ./marks
 import ./site { Collector }
-import ./store { Turn }
+import ./store { Tie, Turn }
+import ./trackers { Tracker }
 
 // How long an interrupted script has to clean up, between SIGTERM and SIGKILL.
 const grace = 10s
@@ -129,6 +132,52 @@ pub fn run_check(folder: Path, turn: Turn, collector: Collector) -> Ending {
   timeout = Duration.from_seconds(collector.check_seconds)
   finished = exec.run(command_of(collector.check), options, timeout) catch e { e.result }
   ending_of(finished.status)
+}
+
+// Starts this program's `witness` command, which keeps the tie's lock and outlives this process.
+pub fn start_witness(folder: Path, tie: Tie, held: io.File) {
+  claim never uses programs except [exec.start_detached, Exec.from_file, Exec.stream]
+
+  :ok(lock) = Exec.from_file(held.handle, 0) else fail error.other("can't pass on a lock")
+  inherited = marks.inherited()
+  options = exec.Start {
+    argv0: "safe-offline",
+    output: :pipe,
+    group: :new_session,
+    extra_fds: [lock.id()],
+    // Without a mark, it isn't taken for a script's unfinished work.
+    limits: [exec.ResourceLimit { ..inherited, soft: inherited.hard }],
+  }
+
+  Tracker { pid, start_time } = tie.tracker
+  words: List<Text> = [
+    exec.path_argument(folder),
+    "witness",
+    "--",
+    tie.collector,
+    "{pid}",
+    "{start_time}",
+  ]
+  var ready = List<u8>()
+  if not (exec.start_detached(exec.any_program("/proc/self/exe", words), options) is :started(child)
+      and Exec.stream(child, :output) is some(output)
+      and Net.read(output, edit ready, 1) is :ok(_)) {
+    fail error.other("can't start a process to watch over {tie.collector}")
+  }
+}
+
+// Returns true once the tracker has exited, or false as soon as it sends SIGTERM. A script may have
+// left that ignored, which a collector could undo, so this prints a line once it's listening.
+pub fn outlives(tracker: Tracker) -> Bool {
+  sockets.receive_signals([:term], signals => {
+    io.write_stdout("\n")
+    tasks.cancel_when(
+      () => signals.next() is none,
+      () => {
+        _ = ProcessControl.wait_for_exit(tracker.pid, tracker.start_time)
+      },
+    )
+  }) and not tracker.is_running()
 }
 
 fn collector_variable(name: Str) -> exec.EnvVar { exec.any_env("SAFE_OFFLINE_COLLECTOR", name) }

@@ -3,9 +3,9 @@ import error
 import file_details
 import io
 import json
-import ./ledger { Ledger }
+import ./ledger { Cause, Ledger }
 import ./marks
-import ./trackers
+import ./trackers { Tracker }
 
 // Holds the site's lock until it's dropped. It's the only way to reach the ledger, so nobody else
 // can change that between a load and a save. Don't keep one while another program runs.
@@ -81,7 +81,34 @@ fn Store.has_ledger(self) -> Bool {
   io.exists(@ledger_path())
 }
 
+// The saved ledger, in which each collector with a broken tie is down too.
 pub fn Store.load(self) -> Ledger {
+  claim if succeeds {
+    last Store.read_ledger(reading) returned saved
+      and reading.is_same_hold(self)
+      and result.follows(saved)
+      and identical(result.bookings, saved.bookings)
+      and (every name, outage in saved.outages { result.outages.get(name) == outage })
+      and last Store.broken_ties(looking) returned ties
+      and looking.is_same_hold(self)
+      and every name: Text {
+        result.outages.has(name)
+          == (saved.outages.has(name) or any tie in ties { tie.collector == name })
+      }
+  }
+
+  var ledger = @read_ledger()
+  for tie in @broken_ties() {
+    if ledger.outages.has(tie.collector) { continue }
+    made = io.stat(@tie_folder(tie)) else fail error.other("{@tie_folder(tie)} has gone")
+    cause = Cause.reported("it was restored inside a script that has been stopped")
+    ledger.record(tie.collector, cause, made.modified.moment())
+  }
+
+  ledger
+}
+
+fn Store.read_ledger(self) -> Ledger {
   claim if succeeds {
     any io.read(path, _) returned contents {
       path == @ledger_path() and json.means_as_saved(json.unmarked(contents), result)
@@ -107,6 +134,47 @@ pub fn Store.save(self, ledger: Ledger) {
   io.save(@ledger_path(), json.encode(ledger) + "\n")
 }
 
+// A collector that's worked on from inside another script may be killed if that script is stopped,
+// so it's *tied* to the script's tracker. A tie is a folder, which is kept locked by a *witness*: a
+// process below that tracker, which is killed along with the rest. If the witness outlives the
+// tracker, it removes the tie. So a tie that isn't locked is *broken*, and its collector may be
+// dead.
+pub data Tie { collector: Text, tracker: Tracker }
+
+fn Store.ties_folder(self) -> Path { "{@folder}/ties" }
+
+fn Store.tie_folder(self, tie: Tie) -> Path {
+  "{@ties_folder()}/{tie.collector}+{tie.tracker.pid}+{tie.tracker.start_time}"
+}
+
+fn parse_tie(name: Str) -> Tie? {
+  [collector, pid, start_time] = name.split('+').list() else return none
+  Tie {
+    collector,
+    tracker: Tracker {
+      pid: try trackers.Pid.of(try pid.to_int()),
+      start_time: try start_time.to_int(),
+    },
+  }
+}
+
+pub fn Store.broken_ties(self) -> List<Tie> {
+  claim never uses files except [files.read, io.lock]
+
+  names = io.list_names(@ties_folder()) catch io.Error { reason: :missing, .. } { return [] }
+  names.filter_map(name => parse_tie(name)).filter(tie => is_unlocked(@tie_folder(tie)))
+}
+
+// Returns the lock to give a witness, or none if this tie has one already.
+pub fn Store.tie(self, tie: Tie) -> io.File? {
+  if try_lock(@tie_folder(tie)) is none { return none }
+  held = io.open(@tie_folder(tie))
+  held.lock(wait: 0s, shared: true)
+  held
+}
+
+pub fn Store.untie(self, tie: Tie) { io.remove(@tie_folder(tie)) }
+
 // The sole right to work on one collector. The kernel ends it when its process does, so there are
 // no process IDs or expiry times to go stale.
 //
@@ -119,6 +187,7 @@ pub type Turn {
   pub readonly script_lock: io.File,
   script_folder: Path,
   state_folder: Path,
+  pub readonly broken_ties: List<Tie>,
 }
 
 // Why a collector's turn can't be taken: another command has it, or a script has left processes
@@ -164,9 +233,18 @@ pub fn Store.take_turn(self, collector: Str) -> Turn {
   pids = marks.find_processes(io.list_names(script_folder), locked)
   if not is_free or not pids.is_empty() { fail Busy.left_running(pids) }
 
+  // A collector that ignores SIGTERM could pass its check while it's being stopped. From below the
+  // tracker that's safe, since the collector is tied again.
+  broken_ties = @broken_ties().filter(tie => tie.collector == collector)
+  for tie in broken_ties {
+    if tie.tracker.is_running() and not trackers.around_self().has(tie.tracker) {
+      fail Busy.tracked
+    }
+  }
+
   // A shared lock is enough to fail the test above, and can be taken without write access.
   script_lock.lock(wait: 0s, shared: true)
-  Turn { collector, lock: held, script_lock, script_folder, state_folder: @folder }
+  Turn { collector, lock: held, script_lock, script_folder, state_folder: @folder, broken_ties }
 }
 
 // Whether another command has this collector's turn.
@@ -209,6 +287,11 @@ pub fn Store.release(self, collector: Str, daemons: [Int]) {
     io.remove_tree(@script_folder(collector), durable: false)
     return
   }
+}
+
+fn is_unlocked(folder: Path) -> Bool {
+  _held = io.lock(lock_path(folder), wait: 0s) catch io.Error { reason: :busy, .. } { return false }
+  true
 }
 
 // Locks are folders, since a user who may only read one can lock it, whichever team made it.

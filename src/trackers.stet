@@ -3,10 +3,17 @@
 // A script's tracker adopts whatever the script's processes orphan, so it stays above them all
 // until it exits. If the script is stopped, it kills them all first.
 import io
+import unix
 import ./marks
 
 // The start time tells it from a later process that has the same ID.
-pub data Tracker { pid: Int, start_time: Int }
+pub data Tracker { pid: Pid, start_time: Int }
+
+pub type Pid = Int where it > 0
+
+pub fn Tracker.is_running(self) -> Bool {
+  look_up(@pid)?.start_time == @start_time and is_tracker(@pid)
+}
 
 // Returns the trackers of scripts that are above this process, or are this process, of any site.
 pub fn around(pid: Int) -> List<Tracker> {
@@ -22,18 +29,24 @@ pub fn around(pid: Int) -> List<Tracker> {
   found
 }
 
+pub fn around_self() -> List<Tracker> { around(Process.pid()) }
+
 // Any Stet program can have trackers, but only a script's has its lock, and a child with its mark.
 // The lock is hidden from other users, and the mark can be lost, so either will do.
 fn tracks_script(pid: Int, child: Int) -> Bool {
-  read_file(pid, "/proc/{pid}/cmdline") is some(words) and words.starts_with("stet-exec\0") and {
-    (read_file(pid, "/proc/{pid}/fdinfo/3") is some(details) and details.contains("FLOCK"))
-      or (read_file(pid, "/proc/{pid}/limits") is some(outer)
-        and read_file(child, "/proc/{child}/limits") is some(inner)
-        and marks.adds_mark(outer, inner))
-  }
+  if not is_tracker(pid) { return false }
+  (read_file(pid, "/proc/{pid}/fdinfo/3") is some(details) and details.contains("FLOCK"))
+    or (read_file(pid, "/proc/{pid}/limits") is some(outer)
+      and read_file(child, "/proc/{child}/limits") is some(inner)
+      and marks.adds_mark(outer, inner))
 }
 
-data Entry { pid: Int, parent: Int, start_time: Int }
+// A zombie has no command line.
+fn is_tracker(pid: Int) -> Bool {
+  read_file(pid, "/proc/{pid}/cmdline") is some(words) and words.starts_with("stet-exec\0")
+}
+
+data Entry { pid: Pid, parent: Int, start_time: Int }
 
 // This process, its parent and so on, for as far as they can be seen.
 fn ancestry(pid: Int) -> List<Entry> {
@@ -58,7 +71,11 @@ fn look_up(pid: Int) -> Entry? {
 
   // They follow the program's name, which is in parentheses and may have anything in it.
   fields = (try stat.cut_last(')').1).words().list()
-  Entry { pid, parent: try fields.get(1)?.to_int(), start_time: try fields.get(19)?.to_int() }
+  Entry {
+    pid: try Pid.of(pid),
+    parent: try fields.get(1)?.to_int(),
+    start_time: try fields.get(19)?.to_int(),
+  }
 }
 
 // Returns none if the process has gone, or keeps this file from this user.
