@@ -1,6 +1,6 @@
 #!/usr/bin/env python3
 # Holds a run up between its grant and its script, by keeping it from printing.
-import concurrent.futures, os, pty, subprocess, termios, time
+import os, pty, subprocess, termios, time
 from sites import *
 
 
@@ -44,7 +44,7 @@ def hold_up(site, blocked_stream, request, seconds, is_late):
 
 
 cases = [
-    (stream, request, seconds, is_late)
+    (hold_up, stream, request, seconds, is_late)
     for stream in [full_pipe, paused_terminal]
     for request, seconds, is_late in [
         ("--for 1h", 0.2, False),
@@ -54,5 +54,4 @@ cases = [
         ("--for 1s --booking 1", 1.1, True),
     ]
 ]
-with concurrent.futures.ThreadPoolExecutor(len(cases)) as pool:
-    list(pool.map(lambda number: hold_up(f"site{number}", *cases[number]), range(len(cases))))
+play_all(cases)

@@ -1,5 +1,5 @@
 # What the scripts share: a small site whose collectors are real processes.
-import json, os, subprocess, time
+import concurrent.futures, json, os, subprocess, time, traceback
 
 PROGRAM = os.environ["PROGRAM"]
 
@@ -42,3 +42,14 @@ def eventually(condition):
         assert time.monotonic() < deadline, "it never happened"
         time.sleep(0.01)
     return found
+
+
+def play_all(cases):
+    """Plays the cases side by side. Each is a function, and its arguments after a site's name."""
+    with concurrent.futures.ThreadPoolExecutor(len(cases)) as pool:
+        played = [pool.submit(scene, f"site{number}", *rest) for number, (scene, *rest) in enumerate(cases)]
+    failed = [(case, one.exception()) for case, one in zip(cases, played) if one.exception()]
+    for (scene, *rest), problem in failed:
+        print("FAILED:", scene.__name__, rest)
+        traceback.print_exception(problem)
+    assert not failed, f"{len(failed)} of {len(cases)} failed"

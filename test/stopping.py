@@ -1,6 +1,6 @@
 #!/usr/bin/env python3
 # Stops scripts that have started collectors. None may be killed and still count as available.
-import concurrent.futures, glob, os, re, signal, subprocess, time, traceback
+import glob, os, re, signal, subprocess, time
 from sites import *
 
 # `./restart SITE/NAME` starts a collector, and `./restart SITE/NAME stubborn` one that ignores SIGTERM.
@@ -203,23 +203,9 @@ cases = [
     (only_checked_inside,),
     (restored_again_after_a_stop,),
 ]
-
-
-def play(number):
-    scene, *arguments = cases[number]
-    site = f"site{number}"
-    try:
-        scene(site, *arguments)
-    except Exception as problem:
-        raise AssertionError(f"{site}: {scene.__name__} {arguments}") from problem
-    finally:
-        for path in glob.glob(f"{site}/*.pid") + glob.glob(f"{site}/*.script") + glob.glob(f"{site}-outer/*.script"):
-            if is_running(pid := read_pid(path)):
-                os.kill(pid, signal.SIGKILL)
-
-
-with concurrent.futures.ThreadPoolExecutor(len(cases)) as pool:
-    problems = [played.exception() for played in [pool.submit(play, number) for number in range(len(cases))]]
-for problem in filter(None, problems):
-    traceback.print_exception(problem)
-assert not any(problems), f"{len(cases) - problems.count(None)} of {len(cases)} failed"
+try:
+    play_all(cases)
+finally:
+    for path in glob.glob("site*/*.pid") + glob.glob("site*/*.script"):
+        if is_running(pid := read_pid(path)) and os.readlink(f"/proc/{pid}/cwd") == os.getcwd():
+            os.kill(pid, signal.SIGKILL)
