@@ -46,7 +46,8 @@ A site is a folder like [example](example), on the machine where all the scripts
 
 - `coverage.json` gives each substation's collectors and how many it requires, and each collector's
   check. A check runs in the site's folder, and passes by exiting with 0 within `check_seconds`
-  (60 by default). It's tried once, so it should wait for a collector that is slow to start.
+  (60 by default). It's tried once, so it should wait for a collector that is slow to start. It
+  has no input and never sees a terminal, so it can't prompt or page. Its output is passed on.
 - `power-cuts.json` lists each collector's scheduled cuts. Write `{}` if there are none.
 - `state/` belongs to the program. If teams run as different users, let their group write to it and
   to its new files, as with `setfacl -Rm g:ops:rwX,d:g:ops:rwX state`.
@@ -213,7 +214,9 @@ Proved about bookings:
 Proved about a check:
 
 - No command drops an outage unless it has just run the check that this site's map gives for that
-  collector, with those arguments and that time limit, and the check exited with 0.
+  collector, with those arguments and that time limit, and the check exited with 0. In a terminal
+  it's run by a second copy of this program, which exits with 0 just if the program that it was given
+  does. That the arguments reach that copy unchanged is only tested.
 - A check doesn't clear a fault that was recorded after it began, unless the record is lost and
   started again with `init` during that check.
 - A check that doesn't exit with 0 is recorded as an outage, and so is a `down`, unless the command

@@ -631,6 +631,8 @@ pub fn witness(folder: Path, tie: Tie) -> Exit {
 
 // Runs the collector's check, and records what it found.
 fn check_health(folder: Path, turn: Turn) -> Exit {
+  claim before store.lock(locking) { locking == folder }
+
   // An outage only ends if it's the very one that was there before the check began.
   claim before programs.run_check { Store.load returned _ }
   claim before Store.save(_, saved) {
@@ -658,22 +660,28 @@ fn check_health(folder: Path, turn: Turn) -> Exit {
   map = site.read_map(folder)
   map.expect_collector(name, "the command")
   revision = store.lock(folder).load().revision(name)
-  match programs.run_check(folder, turn, map.collectors[name]) {
-    :succeeded => if has_broken_tie(folder, name) {
-      tell("{name} stays down, since it may have been stopped along with a script")
-    } else if restore(folder, name, revision) {
-      tell("{name} passed its check, and counts as available")
-      return :ok
-    } else {
-      tell("{name} stays down, since a fault was reported during its check")
-    }
-    :failed(how) => {
-      record(folder, name, :check_failed(how))
-      tell("{name} counts as down, since its check {how}")
-    }
-  }
+  has_terminal = trackers.has_terminal()
 
-  :check_failed
+  // The result is recorded at once, even if the terminal is slow to show the check's output.
+  (exit, verdict) = programs.relay_output(streams => {
+    context = programs.CheckContext { has_terminal, streams }
+    match programs.run_check(folder, turn, map.collectors[name], context) {
+      :succeeded => if has_broken_tie(folder, name) {
+        (Exit.check_failed, "stays down, since it may have been stopped along with a script")
+      } else if restore(folder, name, revision) {
+        (Exit.ok, "passed its check, and counts as available")
+      } else {
+        (Exit.check_failed, "stays down, since a fault was reported during its check")
+      }
+      :failed(how) => {
+        record(folder, name, :check_failed(how))
+        (Exit.check_failed, "counts as down, since its check {how}")
+      }
+    }
+  })
+
+  tell("{name} {verdict}")
+  exit
 }
 
 fn has_broken_tie(folder: Path, collector: Str) -> Bool {

@@ -57,6 +57,9 @@ claim never uses programs except [
   programs.run_check,
   programs.start_witness,
   programs.outlives,
+  programs.run_detached,
+  Exec.standard_stream,
+  Exec.pipe,
 ]
 
 // The ledger is always that of the site on the command line, and so is the check.
@@ -168,6 +171,7 @@ type Command =
   | status(Forecast)  // list the outages and bookings, and warn of shortages
   | init  // start the record of outages, for a new site or after it was lost
   | witness(collector: Text, pid: Pid, start_time: Int)  // only for this program's own use
+  | detach(check: Script)  // only for this program's own use
 
 data Request {
   duration: Length,  // how long the script and the health check may take, such as 45m
@@ -220,9 +224,9 @@ fn first_moment_from(given: time.Timestamp) -> Moment {
   if time.Timestamp.of(moment) < given { moment + 1us } else { moment }
 }
 
-fn perform(options: Options) -> Exit {
+fn perform(options: Options) -> u8 {
   folder = options.site.path()
-  match options.command {
+  exit: Exit = match options.command {
     :run(collector, script, request) =>
       commands.run(folder, collector, request.duration, script, request.booking, request.early)
     :ask(collector, request) => commands.ask(folder, collector, request.duration)
@@ -238,13 +242,16 @@ fn perform(options: Options) -> Exit {
     :init => commands.init(folder)
     :witness(collector, pid, start_time) =>
       commands.witness(folder, Tie { collector, tracker: Tracker { pid, start_time } })
+    :detach(check) => return programs.run_detached(check)
   }
+
+  exit.code
 }
 
 fn main() -> u8 {
   options = cli.read<Options>("safe-offline", reject_repeats: true) catch e { return cli.report(e) }
-  exit: Exit = perform(options) catch e {
-    match e {
+  perform(options) catch e {
+    exit: Exit = match e {
       commands.Refused(refused) => {
         for reason in refused.reasons { tell("refused: {reason}") }
         :refused
@@ -258,7 +265,7 @@ fn main() -> u8 {
         :error
       }
     }
-  }
 
-  exit.code
+    exit.code
+  }
 }

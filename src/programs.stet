@@ -1,11 +1,16 @@
 // Runs the operator's programs.
+part relay
+
 import error
 import exec
 import io
 import net
+import queue
 import sockets
 import tasks
+import unix
 import ./marks
+import ./report { tell }
 import ./site { Collector }
 import ./store { Tie, Turn }
 import ./trackers { Tracker }
@@ -109,11 +114,14 @@ pub fn run_script(script: [Text], turn: Turn, start_by: Moment) -> Ending {
 
 // The check runs in the site's folder. Whatever it leaves running is killed. It borrows the turn,
 // so that no script can start meanwhile.
-pub fn run_check(folder: Path, turn: Turn, collector: Collector) -> Ending {
+pub fn run_check(folder: Path, turn: Turn, collector: Collector, context: CheckContext) -> Ending {
   claim never uses programs except [exec.run]
   claim exec.run.calls.size <= 1
   claim before exec.run(command, start, limit) {
-    is_command_for(collector.check, command)
+    is_command_for(
+      if context.has_terminal { detach + collector.check } else { collector.check },
+      command,
+    )
       and start.folder == folder
       and names_collector(start, turn.collector)
       and limit == Duration.from_seconds(collector.check_seconds)
@@ -122,16 +130,45 @@ pub fn run_check(folder: Path, turn: Turn, collector: Collector) -> Ending {
   claim (result is :succeeded) == has_exited_with(0)
 
   options = exec.Start {
-    output: :inherit,
-    error: :inherit,
+    output: context.streams.output,
+    error: context.streams.error,
     folder,
     settings: [collector_variable(turn.collector)],
     group: :tree(0s),
   }
 
+  words = if context.has_terminal { detach + collector.check } else { collector.check }
   timeout = Duration.from_seconds(collector.check_seconds)
-  finished = exec.run(command_of(collector.check), options, timeout) catch e { e.result }
+  finished = exec.run(command_of(words), options, timeout) catch e { e.result }
   ending_of(finished.status)
+}
+
+pub data CheckContext { has_terminal: Bool, streams: Streams }
+
+// A `:tree` can't have a session of its own, so it takes another process to keep a check from
+// /dev/tty. That's this program's `detach` command, which calls `run_detached`.
+const detach: List<Text> = ["/proc/self/exe", ".", "detach", "--"]
+
+// Runs a program with no controlling terminal, and ends in the same way, or else with 127.
+pub fn run_detached(words: [Text]) -> u8 {
+  claim never uses programs except [exec.run]
+  claim exec.run.calls.size <= 1
+  claim before exec.run(command) { is_command_for(words, command) }
+  claim (result == 0) == has_exited_with(0)
+
+  options = exec.Start { output: :inherit, error: :inherit, group: :new_session }
+  (status, _) = sockets.until_signal([:term], grace, () => {
+    (exec.run(command_of(words), options) catch e { e.result }).status
+  })
+
+  if status is :exited(code) and u8.of(code) is some(same) { return same }
+  if status is :killed(number) and unix.SignalKind.of_number(number) is some(signal) {
+    Signals.exit_with_signal(signal)
+  } else if status is not :canceled and ending_of(status) is :failed(how) {
+    tell("{words[0]} {how}")
+  }
+
+  127
 }
 
 // Starts this program's `witness` command, which keeps the tie's lock and outlives this process.

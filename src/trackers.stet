@@ -31,6 +31,9 @@ pub fn around(pid: Int) -> List<Tracker> {
 
 pub fn around_self() -> List<Tracker> { around(Process.pid()) }
 
+// Whether this process has a controlling terminal, which a check's tracker would pass on.
+pub fn has_terminal() -> Bool { look_up(Process.pid()) is some(own) and own.terminal != 0 }
+
 // Any Stet program can have trackers, but only a script's has its lock, and a child with its mark.
 // The lock is hidden from other users, and the mark can be lost, so either will do.
 fn tracks_script(pid: Int, child: Int) -> Bool {
@@ -46,7 +49,7 @@ fn is_tracker(pid: Int) -> Bool {
   read_file(pid, "/proc/{pid}/cmdline") is some(words) and words.starts_with("stet-exec\0")
 }
 
-data Entry { pid: Pid, parent: Int, start_time: Int }
+data Entry { pid: Pid, parent: Int, terminal: Int, start_time: Int }
 
 // This process, its parent and so on, for as far as they can be seen.
 fn ancestry(pid: Int) -> List<Entry> {
@@ -74,6 +77,7 @@ fn look_up(pid: Int) -> Entry? {
   Entry {
     pid: try Pid.of(pid),
     parent: try fields.get(1)?.to_int(),
+    terminal: try fields.get(4)?.to_int(),
     start_time: try fields.get(19)?.to_int(),
   }
 }

@@ -23,7 +23,8 @@ def make_site(folder, checks):
 
 
 def tool(*words):
-    return subprocess.run([PROGRAM, *map(str, words)], capture_output=True, text=True, timeout=60)
+    command = [PROGRAM, *map(str, words)]
+    return subprocess.run(command, capture_output=True, text=True, timeout=60, start_new_session=True)
 
 
 def expect(exit_code, *words):

@@ -108,6 +108,14 @@ def shown_as_it_comes(site):
     assert check.wait(60) == 0
 
 
+def outside_a_terminal(site):
+    checks = {"a": "sleep 30 & echo healthy", "b": "echo probing; echo unreachable >&2; exit 1"}
+    make_site(site, {name: ["sh", "-c", line] for name, line in checks.items()})
+    assert expect(0, site, *"run a --for 1m -- echo patching".split()).stdout == "patching\nhealthy\n"
+    failed = expect(4, site, "check", "b")
+    assert failed.stdout == "probing\n" and "unreachable" in failed.stderr
+
+
 def endless(site):
     new_site(site, ["yes"], 1)
     terminal = Stream(True)
@@ -139,5 +147,6 @@ cases = [
     (paused, 1),
     (shown_as_it_comes,),
     (endless,),
+    (outside_a_terminal,),
 ]
 play_all(cases)
