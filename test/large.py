@@ -1,6 +1,7 @@
 #!/usr/bin/env python3
 # Runs each command on a large site: 1,000 collectors, 5,000 substations and 90 days of cuts.
-import datetime, fcntl, json, os, subprocess, time
+import datetime, fcntl, json, os, signal, subprocess, time
+from sites import eventually
 
 names = [f"c{number}" for number in range(1000)]
 substations = {
@@ -83,6 +84,48 @@ run("down c11 --reason fire", 0)
 assert run("status", 0).stdout.count("Warning") == 15
 run("check c10", 0)
 run("check c11", 0)
+
+
+def timed(command):
+    began = time.monotonic()
+    run(command, 0)
+    return time.monotonic() - began
+
+
+def start_run(name, options, script):
+    words = [os.environ["PROGRAM"], "site", "run", name, *options.split(), "--", "sh", "-c", script]
+    return subprocess.Popen(words, stderr=subprocess.DEVNULL)
+
+
+def leave_process(name):
+    assert start_run(name, "--for 1m", f"sleep 200 > /dev/null & echo $! > {name}.pid; exit 1").wait() == 1
+    return lambda: os.kill(int(open(f"{name}.pid").read()), signal.SIGKILL)
+
+
+# A hundred booked runs wait for collectors whose failed scripts have each left a process running.
+hundred = names[:800:8]
+frees = [leave_process(name) for name in hundred]
+waiting = []
+try:
+    numbers = [run(f"book {name} --for 2h --reason x", 0).stdout.split()[0] for name in hundred]
+    for name, number in zip(hundred, numbers):
+        waiting.append(start_run(name, f"--for 1h --booking {number}", f"touch {name}.ran"))
+    for _ in range(10):
+        assert timed("down c950 --reason fire") < 2 and timed("check c950") < 2
+        time.sleep(0.5)
+    assert all(one.poll() is None for one in waiting)
+
+    began = time.monotonic()
+    while frees:
+        frees.pop()()
+    eventually(lambda: all(os.path.exists(f"{name}.ran") for name in hundred))
+    print(f"all started within {time.monotonic() - began:.2f} s")
+    assert time.monotonic() - began < 5 and [one.wait(60) for one in waiting] == [0] * 100
+finally:
+    for one in waiting:
+        one.kill()
+    for free in frees:
+        free()
 
 # The hardest search: one substation has every collector, and no two cuts begin at the same time.
 # It can spare c0 only once the cuts are over.
