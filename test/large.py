@@ -1,28 +1,7 @@
 #!/usr/bin/env python3
-# Runs each command on a large site: 1,000 collectors, 5,000 substations and 90 days of cuts.
-import datetime, fcntl, json, os, signal, subprocess, time
-from sites import eventually
-
-names = [f"c{number}" for number in range(1000)]
-substations = {
-    f"s{number}": {"required": 2, "collectors": [names[(number + step) % 1000] for step in range(4)]}
-    for number in range(5000)
-}
-
-# Neighbors take turns, so each substation has exactly one collector without power at any time.
-start = datetime.datetime.now(datetime.timezone.utc) - datetime.timedelta(hours=1)
-hours = [(start + datetime.timedelta(hours=hour)).isoformat() for hour in range(90 * 24 + 3)]
-cuts = {
-    name: [{"from": hours[hour], "until": hours[hour + 2]} for hour in range(number % 4 * 2, 90 * 24, 8)]
-    for number, name in enumerate(names)
-}
-
-
-def write_site(substations, cuts):
-    with open("site/coverage.json", "w") as file:
-        json.dump({"collectors": {name: {"check": ["true"]} for name in names}, "substations": substations}, file)
-    with open("site/power-cuts.json", "w") as file:
-        json.dump(cuts, file)
+# Runs each command on a large site.
+import datetime, os, subprocess, time
+from large_site import *
 
 
 def cpu_seconds():
@@ -60,15 +39,7 @@ early = [os.environ["PROGRAM"], *"site run c11 --for 4h --booking 4 --early -- t
 waiting = [subprocess.Popen(early, stderr=subprocess.DEVNULL) for _ in range(40)]
 try:
     time.sleep(3)
-    locked = 0
-    for _ in range(400):
-        time.sleep(0.01)
-        site = os.open("site/state", os.O_RDONLY)
-        try:
-            fcntl.flock(site, fcntl.LOCK_EX | fcntl.LOCK_NB)
-        except BlockingIOError:
-            locked += 1
-        os.close(site)
+    locked = times_locked()
     print(f"locked {locked} times of 400")
     assert locked < 160 and all(one.poll() is None for one in waiting)
     run("cancel 3", 0)
@@ -84,48 +55,6 @@ run("down c11 --reason fire", 0)
 assert run("status", 0).stdout.count("Warning") == 15
 run("check c10", 0)
 run("check c11", 0)
-
-
-def timed(command):
-    began = time.monotonic()
-    run(command, 0)
-    return time.monotonic() - began
-
-
-def start_run(name, options, script):
-    words = [os.environ["PROGRAM"], "site", "run", name, *options.split(), "--", "sh", "-c", script]
-    return subprocess.Popen(words, stderr=subprocess.DEVNULL)
-
-
-def leave_process(name):
-    assert start_run(name, "--for 1m", f"sleep 200 > /dev/null & echo $! > {name}.pid; exit 1").wait() == 1
-    return lambda: os.kill(int(open(f"{name}.pid").read()), signal.SIGKILL)
-
-
-# A hundred booked runs wait for collectors whose failed scripts have each left a process running.
-hundred = names[:800:8]
-frees = [leave_process(name) for name in hundred]
-waiting = []
-try:
-    numbers = [run(f"book {name} --for 2h --reason x", 0).stdout.split()[0] for name in hundred]
-    for name, number in zip(hundred, numbers):
-        waiting.append(start_run(name, f"--for 1h --booking {number}", f"touch {name}.ran"))
-    for _ in range(10):
-        assert timed("down c950 --reason fire") < 2 and timed("check c950") < 2
-        time.sleep(0.5)
-    assert all(one.poll() is None for one in waiting)
-
-    began = time.monotonic()
-    while frees:
-        frees.pop()()
-    eventually(lambda: all(os.path.exists(f"{name}.ran") for name in hundred))
-    print(f"all started within {time.monotonic() - began:.2f} s")
-    assert time.monotonic() - began < 5 and [one.wait(60) for one in waiting] == [0] * 100
-finally:
-    for one in waiting:
-        one.kill()
-    for free in frees:
-        free()
 
 # The hardest search: one substation has every collector, and no two cuts begin at the same time.
 # It can spare c0 only once the cuts are over.
