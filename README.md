@@ -254,12 +254,14 @@ are only tested:
 - That a valid request gets through without an error. Generated series of commands are compared
   with a plain model.
 - Speed: a decision takes about 0.1 s with 1,000 collectors, 5,000 substations and 270,000 cuts, and
-  so does a search of thirty days. Two things are slower, and can make a run miss its five seconds,
-  or a slot with little time to spare:
-  - If one substation has all 1,000 collectors, a decision takes seconds for a slot of a week or
-    with 1,000 bookings, and a minute for a slot of thirty days. Other commands wait for it. An
-    early start takes two decisions, and a try that's under way as the slot begins delays the run.
-  - With 400 runs waiting to start early, on four cores, other runs were held up for about 11 s.
-    With 100 they weren't.
+  so does a search of thirty days. There, on four cores, a hundred runs can wait for any reason while
+  `down` and `check` take under two seconds. If they all become able to start at once, the last one
+  does so after about four. `slow/waiting.sh` tests that, and the other tests try one kind of wait.
+
+One thing is slower, and can make a run miss its five seconds, or a slot with little time to spare.
+If one substation has all 1,000 collectors, a decision takes seconds for a slot of a week or with
+1,000 bookings, and a minute for a slot of thirty days. Other commands wait for it. A run that has
+had to wait, or starts early, takes two decisions, and a try that's under way as the slot begins
+delays it.
 
 Sharing a site between several users hasn't been tested, and nor has a script that uses sudo.

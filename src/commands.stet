@@ -24,7 +24,7 @@ pub table Exit  | code: u8 {
 // A request that can't be granted now, but may be later.
 pub data Refused { reasons: List<Text> }
 
-fn read_facts(folder: Path, locked: Store) -> Facts {
+fn read_facts(folder: Path, locked: Store, ahead: site.Schedule? = none) -> Facts {
   // Each fact is read afresh, during this call, which borrows the lock throughout.
   claim if succeeds {
     (any site.read_map(from) returned map { from == folder and identical(map, result.map) })
@@ -43,23 +43,23 @@ fn read_facts(folder: Path, locked: Store) -> Facts {
   }
 
   map = site.read_map(folder)
-  cuts = site.read_power_cuts(folder, map)
-  complete_facts(map, cuts, locked)
-}
-
-// Adds the facts that can only be read under the lock.
-fn complete_facts(take map: CoverageMap, take cuts: PowerCuts, locked: Store) -> Facts {
+  cuts = site.read_power_cuts(folder, map, ahead)
   recorded = locked.load()
 
   // Otherwise, renaming a collector that's down would make it count as available.
   for name, _ in recorded.outages { map.expect_collector(name, "outages.json") }
 
+  running = running_scripts(recorded, locked)
+  Facts { map, cuts, ledger: recorded, running, now: Clock.now() }
+}
+
+fn running_scripts(recorded: Ledger, locked: Store) -> Set<Text> {
   var running = Set<Text>()
   for name, outage in recorded.outages {
     if outage.granted_until() is not none and locked.is_taken(name) { running.add(name) }
   }
 
-  Facts { map, cuts, ledger: recorded, running, now: Clock.now() }
+  running
 }
 
 // Otherwise, renaming a collector would let other teams take its slots.
@@ -150,6 +150,7 @@ fn approve(
   script: Str,
   booking: Int?,
   may_be_early: Bool,
+  ahead: site.Schedule? = none,
 ) -> Approval {
   // Nothing stricter than the request is judged, so a refusal is about this request.
   claim before expect_coverage(known, judged, asked, during) {
@@ -188,7 +189,7 @@ fn approve(
         })
   }
 
-  facts = read_facts(folder, locked)
+  facts = read_facts(folder, locked, ahead)
   facts.map.expect_collector(collector, "the command")
   turn = take_turn(locked, collector)
   window = Window { from: facts.now, until: facts.now + duration }
@@ -348,8 +349,10 @@ fn grant(
     }
   }
 
+  // Many booked runs may become able to start at once.
+  ahead = if booking is none { none } else { site.read_ahead(folder) }
   locked = store.lock(folder)
-  approval = approve(folder, locked, collector, duration, script, booking, may_be_early)
+  approval = approve(folder, locked, collector, duration, script, booking, may_be_early, ahead)
   start_by = min(Clock.now() + max_start_delay, approval.due)
   locked.save(approval.proposed)
   Grant { turn: take approval.turn, is_early: approval.is_early, start_by }
@@ -390,7 +393,7 @@ fn grant_booked(
   }
 
   last_start = slot.until - duration
-  var reasons = List<Text>()
+  var reasons = List<Text>(), left_running = List<Int>(), recent: site.RecentCuts? = none
   loop {
     invariant Store.save never called
 
@@ -399,8 +402,12 @@ fn grant_booked(
     if now >= slot.from or may_be_early {
       programs.expect_runnable(script)  // It may have gone during the wait.
       {
-        if now < slot.from { look_for_obstacle(folder, collector, duration, number) }
-        if not reasons.is_empty() { look_for_shortage(folder, collector, duration) }
+        // The first try in its slot usually succeeds, so it isn't judged twice.
+        is_first_try = now >= slot.from and reasons.is_empty()
+        if is_first_try or look_for_obstacle(folder, collector, duration, number, edit recent) {
+          look_at_turn(folder, collector, edit left_running)
+        }
+
         return grant(folder, collector, duration, script[0], number, may_be_early)
       } catch Refused(refused) {
         // What kept it from starting early may have no bearing on its slot.
@@ -422,35 +429,49 @@ fn grant_booked(
   fail Refused { reasons }
 }
 
-// Reading a large schedule takes most of a decision's time, so many runs that kept asking would
-// keep the site locked. This reads it without the lock, and so can only refuse.
-fn look_for_shortage(folder: Path, collector: Str, duration: Duration) {
-  // The files may be halfway through a change. If they're really at fault, `grant` will say so.
-  map = site.read_map(folder) catch _ { return }
-  cuts = site.read_power_cuts(folder, map) catch _ { return }
-  recorded = store.lock(folder).load()
-  var down = recorded.down()
-  down.add(collector)
-  now = Clock.now()
-  facts = Facts { map, cuts, ledger: recorded, running: Set(), now }
-  expect_coverage(facts, down, collector, Window { from: now, until: now + duration })
-}
-
-// The same for an early start, which may be refused for hours, and for more reasons.
-fn look_for_obstacle(folder: Path, collector: Str, duration: Duration, number: Int) {
-  map = site.read_map(folder) catch _ { return }
-  cuts = site.read_power_cuts(folder, map) catch _ { return }
-  if not map.collectors.has(collector) { return }
+// Many runs that kept asking `grant` would keep the site locked. So these two look first, and do
+// their slow work without the lock, which means that they can only refuse.
+//
+// This one returns false if a file is at fault, or halfway through a change. `grant` will say
+// which.
+fn look_for_obstacle(
+  folder: Path,
+  collector: Str,
+  duration: Duration,
+  number: Int,
+  edit recent: site.RecentCuts?,
+) -> Bool {
+  map = site.read_map(folder) catch _ { return false }
+  cuts = site.recent_power_cuts(folder, map, edit recent) catch _ { return false }
+  if not map.collectors.has(collector) { return false }
 
   locked = store.lock(folder)
-  facts = complete_facts(map, cuts, locked) catch _ { return }
-  if facts.now >= booked_window(facts.ledger, number, collector).from { return }
+  recorded = locked.load()
+  if not recorded.outages.all((name, _) => map.collectors.has(name)) { return false }
 
-  turn = take_turn(locked, collector)
-  _ = take turn
+  // Only an early start depends on which scripts are running, which takes a while to find out.
+  now = Clock.now()
+  is_early = now < booked_window(recorded, number, collector).from
+  running = if is_early { running_scripts(recorded, locked) } else { Set<Text>() }
   _ = take locked
-  window = Window { from: facts.now, until: facts.now + duration }
-  expect_room_for_early_start(facts, Slot { collector, window }, number)
+
+  facts = Facts { map, cuts, ledger: recorded, running, now }
+  window = Window { from: now, until: now + duration }
+  if is_early {
+    expect_room_for_early_start(facts, Slot { collector, window }, number)
+  } else {
+    var down = facts.ledger.down()
+    down.add(collector)
+    expect_coverage(facts, down, collector, window)
+  }
+
+  true
+}
+
+fn look_at_turn(folder: Path, collector: Str, edit left_running: List<Int>) {
+  store.lock(folder).look_at_turn(collector, edit left_running) catch Busy(busy) {
+    fail refusal(collector, busy)
+  }
 }
 
 pub fn run(

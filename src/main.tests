@@ -1132,6 +1132,54 @@ test "a booked run that keeps being refused gives the latest reason, or else a f
   })
 }
 
+test "a waiting run notices a change to the schedule that keeps its size" {
+  with_site(() => {
+    expect book("a", 1s, "1h").exit_code == 0
+    _ = schedule_cut(["b"], 10m)
+    waiting = start_command("site run a --for 30m --booking 1 -- patch")
+    wait(each(1100ms, 3100ms, 20s))
+    expect Exec.calls.is_empty()
+    _ = schedule_cut(["b"], 2h)
+    wait(5s)
+    expect Exec.calls == [["patch"]] and waiting.wait_for_exit(1h) == 0
+  })
+}
+
+test "a booked run isn't granted by a schedule that changed while it waited for the lock" {
+  run_as_written()
+  with_site(() => {
+    expect tool("book a --for 1h --reason kernel").exit_code == 0
+    _ = schedule_cut(["b"], 2h)
+    operation = each(1..=120)
+    (_, was_added) = sim.pause_at_file_operation(
+      operation,
+      pause,
+      () => tool("run a --for 3590s --booking 1 -- fail"),
+      _ => {
+        _held = io.lock("site/state/", wait: 0s) catch _ { return false }
+        _ = schedule_cut(["b"], 10m)
+        not recorded().outages.has("a")
+      },
+    )
+
+    if operation == 120 { expect was_added is none }
+    expect Exec.calls.is_empty() == (was_added == true)
+  })
+}
+
+test "a run that waits for a script's processes names them, or else ends with a file's error" {
+  with_site(() => {
+    expect tool("run a --for 1h -- fail").exit_code == 1
+    show_helper(sleeping)
+    waiting = wait_for_slot()
+    wait(90s)
+    is_damaged = each(false, true)
+    if is_damaged { write_file("site/power-cuts.json", "") }
+    expect waiting.wait_for_exit(1m) == if is_damaged { 2 } else { 3 }
+    expect waiting.stderr().contains(if is_damaged { "power-cuts.json" } else { "running (77)" })
+  })
+}
+
 test "a booked run that's still refused as its slot ends exits with 3" {
   with_site(() => {
     expect book("a", 2s, "5s").exit_code == 0 and tool("down b --reason fire").exit_code == 0
@@ -1227,10 +1275,10 @@ test "a booking goes to exactly one of a run and another run or a cancel" {
     expect tool("book a --for 1h --reason kernel").exit_code == 0
     run = "run a --for 15m --booking 1 -- fail"
     (first, second) = each((run, run), (run, "cancel 1"), ("cancel 1", run))
-    operation = each(1..=90)
+    operation = each(1..=120)
     (paused, other) =
       sim.pause_at_file_operation(operation, pause, () => tool(first), _ => tool(second))
-    if operation == 90 { expect other is none }
+    if operation == 120 { expect other is none }
     if other is some(outcome) {
       // The winner is a run whose script fails, or else the cancel.
       expect [paused.exit_code, outcome.exit_code].sorted() == [Exec.calls.size, 2]

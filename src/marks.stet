@@ -63,6 +63,13 @@ pub fn find_processes(marks: [Text], locked: Int?) -> List<Int> {
   fail error.other("processes are ending too quickly to tell whether a script is still running")
 }
 
+// Returns those of the processes that were found before that are still running. If there are none,
+// it searches again.
+pub fn find_again(found: [Int], marks: [Text], locked: Int?) -> List<Int> {
+  left = found.filter(pid => examine(pid, marks, locked) is :left_running)
+  if left.is_empty() { find_processes(marks, locked) } else { left }
+}
+
 type Finding = left_running | unrelated | ended
 
 fn examine(pid: Int, marks: [Text], locked: Int?) -> Finding {

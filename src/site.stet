@@ -1,7 +1,9 @@
 // The operator's files: the coverage map and the schedule of power cuts.
 import error
+import file_details
 import io
 import json { Json }
+import system
 import ./coverage { PowerCuts, Substation }
 
 pub data Collector { check: CheckCommand, check_seconds: Seconds = 60 }
@@ -37,7 +39,7 @@ pub fn read_map(folder: Path) -> CoverageMap {
     }
   }
 
-  map = read_json<CoverageMap>(map_path(folder))
+  map = decode<CoverageMap>(map_path(folder), io.read(map_path(folder)))
   for name, _ in map.collectors {
     if not is_name(name) {
       fail error.other("coverage.json: {name} may only have letters, digits, '-', '_' and '.'")
@@ -51,14 +53,58 @@ pub fn read_map(folder: Path) -> CoverageMap {
   map
 }
 
-pub fn read_power_cuts(folder: Path, map: CoverageMap) -> PowerCuts {
+// Decoding a large schedule takes most of a decision's time, so it can be done before the site is
+// locked.
+pub type Schedule { contents: List<u8>, cuts: PowerCuts }
+  claim json.means_strictly(json.unmarked(@contents), @cuts)
+
+pub fn read_ahead(folder: Path) -> Schedule? {
+  contents = io.read(schedule_path(folder)) catch _ { return none }
+  cuts = json.decode_strict<PowerCuts>(contents) catch _ { return none }
+  Schedule { contents, cuts }
+}
+
+// It reads the file even if that was read ahead, and only saves decoding the same bytes again.
+pub fn read_power_cuts(folder: Path, map: CoverageMap, ahead: Schedule? = none) -> PowerCuts {
   claim if succeeds { was_read(schedule_path(folder), result) }
   claim if succeeds {
     every name, _ in result { map.collectors.has(name) }
   }
 
-  cuts = read_json<PowerCuts>(schedule_path(folder))
+  contents = io.read(schedule_path(folder))
+  cuts = if ahead is some(earlier) and earlier.contents == contents {
+    copy earlier.cuts
+  } else {
+    decode<PowerCuts>(schedule_path(folder), contents)
+  }
+
   for name, _ in cuts { map.expect_collector(name, "power-cuts.json") }
+  cuts
+}
+
+// What a waiting run keeps of the schedule. It goes by the file's details, so it's never the basis
+// of a grant.
+pub type RecentCuts { inode: Int, changed: system.FileTime, cuts: PowerCuts }
+
+// A disk's clock may tick this slowly, and two changes in one tick look alike.
+const disk_tick = 2s
+
+// Like `read_power_cuts`, but only reads the file if it has changed since `recent`.
+pub fn recent_power_cuts(folder: Path, map: CoverageMap, edit recent: RecentCuts?) -> PowerCuts {
+  now = Clock.now()
+  file = file_details.metadata_of(io.open(schedule_path(folder)))
+  if recent is some(last)
+      and last.inode == file.inode
+      and last.changed == file.changed
+      and last.cuts.all((name, _) => map.collectors.has(name)) {
+    return last.cuts
+  }
+
+  cuts = read_power_cuts(folder, map)
+  if file.changed.moment() + disk_tick < now {
+    recent = RecentCuts { inode: file.inode, changed: file.changed, cuts }
+  }
+
   cuts
 }
 
@@ -69,7 +115,6 @@ pub fn CoverageMap.expect_collector(self, name: Str, source: Literal) {
   }
 }
 
-fn read_json<T: Json + Owned>(path: Path) -> T {
-  contents = io.read(path)
+fn decode<T: Json + Owned>(path: Path, contents: [u8]) -> T {
   json.decode_strict<T>(contents) catch e { fail error.other("{path}: {e}") }
 }

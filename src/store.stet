@@ -233,23 +233,41 @@ pub fn Store.take_turn(self, collector: Str) -> Turn {
   pids = marks.find_processes(io.list_names(script_folder), locked)
   if not is_free or not pids.is_empty() { fail Busy.left_running(pids) }
 
-  // A collector that ignores SIGTERM could pass its check while it's being stopped. From below the
-  // tracker that's safe, since the collector is tied again.
-  broken_ties = @broken_ties().filter(tie => tie.collector == collector)
-  for tie in broken_ties {
-    if tie.tracker.is_running() and not trackers.around_self().has(tie.tracker) {
-      fail Busy.tracked
-    }
-  }
+  broken_ties = @settled_ties(collector)
 
   // A shared lock is enough to fail the test above, and can be taken without write access.
   script_lock.lock(wait: 0s, shared: true)
   Turn { collector, lock: held, script_lock, script_folder, state_folder: @folder, broken_ties }
 }
 
+// Returns the collector's broken ties, or fails if it may still be being stopped, since one that
+// ignores SIGTERM would pass its check meanwhile. From below the tracker, it will be tied again.
+fn Store.settled_ties(self, collector: Str) -> List<Tie> {
+  ties = @broken_ties().filter(tie => tie.collector == collector)
+  if ties.any(tie => tie.tracker.is_running() and not trackers.around_self().has(tie.tracker)) {
+    fail Busy.tracked
+  }
+
+  ties
+}
+
+// Fails if `take_turn` would, but unlocks the site before it looks through the processes. `found`
+// keeps those that it finds, to save a search the next time.
+pub fn Store.look_at_turn(take self, collector: Str, edit found: List<Int>) {
+  if @is_taken(collector) { fail Busy.taken }
+  _ = @settled_ties(collector)
+  script_folder = @script_folder(collector)
+  is_free = try_lock(script_folder) is not none
+  locked = if is_free { none } else { some(file_details.metadata_of(io.open(script_folder)).inode) }
+  sought = io.list_names(script_folder)
+  _ = take self
+  found = marks.find_again(found, sought, locked)
+  if not is_free or not found.is_empty() { fail Busy.left_running(found) }
+}
+
 // Whether another command has this collector's turn.
 pub fn Store.is_taken(self, collector: Str) -> Bool {
-  claim never uses files except [io.make_folders, io.lock]
+  claim never uses files except [io.exists, io.make_folders, io.lock]
 
   try_lock(@turn_folder(collector)) is none
 }
@@ -296,6 +314,7 @@ fn is_unlocked(folder: Path) -> Bool {
 
 // Locks are folders, since a user who may only read one can lock it, whichever team made it.
 fn try_lock(folder: Path) -> io.Lock? {
-  io.make_folders(folder)
+  // Making one syncs the disk, even if it's there already.
+  if not io.exists(folder) { io.make_folders(folder) }
   io.lock(lock_path(folder), wait: 0s) catch io.Error { reason: :busy, .. } { none }
 }

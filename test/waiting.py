@@ -1,11 +1,15 @@
 #!/usr/bin/env python3
 # On the large site, a hundred booked runs wait for each kind of reason in turn. They may neither
 # keep the site locked nor keep the processors busy, and all have to start once they can.
-import datetime, os, shutil, signal, subprocess, time
+#
+# It only tries the first kind, unless it's given --all, as by slow/waiting.sh. That needs the machine
+# to itself, so only then are the processors' time and the last start judged.
+import datetime, os, shutil, signal, subprocess, sys, time
 from large_site import *
 from sites import *
 
 hundred = range(0, 800, 8)
+is_full = sys.argv[1:] == ["--all"]
 
 
 def start_run(number, options, line):
@@ -72,7 +76,8 @@ write_site(substations, cuts)
 os.rename("site/coverage.json", "usual.json")
 os.rename("site/power-cuts.json", "cuts.json")
 
-for hinder in [left_process, left_only_mark_or_lock, overdue_script, shortage, shortage_before_slot]:
+kinds = [left_process, left_only_mark_or_lock, overdue_script, shortage, shortage_before_slot]
+for hinder in kinds if is_full else kinds[:1]:
     shutil.rmtree("site")
     os.mkdir("site")
     write_site(substations, {})
@@ -86,7 +91,7 @@ for hinder in [left_process, left_only_mark_or_lock, overdue_script, shortage, s
         waiting = [start_run(n, f"--for 1h {option}", f"touch site/{n}.ran") for n, option in zip(hundred, options)]
         started += waiting
         slowest = 0
-        for _ in range(8):
+        for _ in range(16):  # By the end, they've all read the schedule.
             slowest = max(slowest, timed("down c950 --reason fire"), timed("check c950"))
             time.sleep(0.5)
 
@@ -98,10 +103,13 @@ for hinder in [left_process, left_only_mark_or_lock, overdue_script, shortage, s
         began = time.monotonic()
         kill_sleepers()
         replace("coverage.json", "usual.json")
+        eventually(lambda: any(os.path.exists(f"site/{number}.ran") for number in hundred))
+        first = time.monotonic() - began
         eventually(lambda: all(os.path.exists(f"site/{number}.ran") for number in hundred))
         last = time.monotonic() - began
         print(f"{hinder.__name__}: slowest {slowest:.2f} s, locked {locked} of 400, {cores:.2f} cores, last start {last:.2f} s")
-        assert slowest < 2 and locked < 160 and cores < 1 and last < 5
+        assert slowest < 2 and locked < 160 and first < 5
+        assert not is_full or (cores < 1 and last < 5)
         assert [one.wait(60) for one in waiting] == [0] * 100
     finally:
         for one in started:
