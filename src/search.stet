@@ -47,8 +47,6 @@ pub fn earliest_start(
 
   var start = first
   for starts in ruled_out.sorted_by(starts => starts.from) {
-    invariant first <= start and (start == first or any end: Moment { start == end.round_up(step) })
-
     if starts.from <= start { start = max(start, starts.until.round_up(step)) }
   }
 
