@@ -240,6 +240,14 @@ test "a fault that's reported during a check outlasts that check" {
   })
 }
 
+test "a check passes in a terminal that can't be opened again" {
+  with_site(() => {
+    Exec.standard_stream.answer_next(:failed(:denied))
+    expect run_command("site check a", has_terminal: true).exit_code == 0
+    expect Exec.start_settings[0].output is :conn(_) and Exec.start_settings[0].error is :conn(_)
+  })
+}
+
 test "a collector has one check at a time" {
   with_site(() => {
     Exec.register("probe", Script { steps: [:sleep(10s)] })

@@ -75,6 +75,7 @@ pub fn run_script(script: [Text], turn: Turn, start_by: Moment) -> Ending {
   claim before Turn.record_mark { Clock.now never called }
   claim never uses files except [Turn.record_mark, Turn.forget_script, exec.run]
   claim never uses Log except [exec.run]
+  claim never uses Stdout except [exec.run]
 
   lock = match Exec.from_file(turn.script_lock.handle, 0) {
     :ok(descriptor) => descriptor

@@ -20,7 +20,7 @@ fn relay_stream<R: Copy + Owned, E>(
   work: fn(exec.Stdio) -> R fails E,
 ) -> R {
   if not is_terminal { return work(:inherit) }
-  :ok(terminal) = Exec.standard_stream(stream) else fail error.other("can't write to the terminal")
+  terminal = Exec.standard_stream(stream)
   :ok(reader, writer) = Exec.pipe() else fail error.other("can't make a pipe for the check")
   from = reader.id()
   to = writer.id()
@@ -35,11 +35,20 @@ fn relay_stream<R: Copy + Owned, E>(
         while next_chunk(from, to) is some(chunk) and queue.put(chunks, chunk) {}
         queue.close(chunks)
       },
-      () => while queue.pop(chunks) is :ok(chunk) { _ = Net.write(terminal, chunk) },
+      () => while queue.pop(chunks) is :ok(chunk) { show(chunk, stream, terminal) },
     )
 
     result
   })
+}
+
+// Another user's terminal, as after su, may not open as a Conn. A write to it then blocks.
+fn show(chunk: [u8], stream: exec.Stream, terminal: Exec.standard_stream) {
+  match terminal {
+    :ok(conn) => _ = Net.write(conn, chunk)
+    _ if stream is :error => _ = Stderr.write(chunk)
+    else => io.write_stdout(chunk) catch _ {}
+  }
 }
 
 // A process that couldn't be killed may keep the pipe open, so once `writer` has been closed, a
