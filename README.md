@@ -32,6 +32,8 @@ safe-offline example check jhb-1                           # jhb-1 is available 
 | `status [--ahead 24h]` | Lists the outages and the bookings. Warns of substations that are short, or will be if nothing comes back, and of bookings that are no longer safe, however far ahead |
 | `init` | Starts the record of outages for a new site. If a site has lost its record, every collector starts as down |
 
+`--help` also lists `witness` and `detach`, which the program only uses to start copies of itself.
+
 | Exit code | Meaning |
 |-|-|
 | 0 | Done |
@@ -147,6 +149,8 @@ wrapper is killed, and for as long as a script that this one ran inside is runni
   stops the collector after the check, that outage is unknown, and a substation can go dark.
 - Scripts may use sudo, ssh or systemd, or wrap a script of another site. After a failure or a kill
   that work may not be found, and a check can pass while it runs.
+- The scripts around a process are found through /proc. With `hidepid`, or from another container,
+  one may be missed, and stopping it can then kill a collector that counts as available.
 - A site whose whole `state/` is empty or gone looks new, so `init` counts every collector as
   available.
 - A collector counts again when its scheduled cut ends, with no check. If it didn't come back,
@@ -163,9 +167,8 @@ wrapper is killed, and for as long as a script that this one ran inside is runni
 
 ## What's proved and what's tested
 
-The proofs are about what's recorded and scheduled. Any other collector is taken to be working, even
-one that the wrapper has stopped along with a script's processes. [REVIEWS.md](REVIEWS.md) has cases
-of that.
+The proofs are about what's recorded and scheduled. Any other collector is taken to be working.
+[REVIEWS.md](REVIEWS.md) lists the bugs that are known.
 
 Proved about a grant, for every map, schedule and record of outages:
 
@@ -232,6 +235,9 @@ Proved about the record of outages:
 - Every command holds the site's lock, exclusively, from reading the record to saving it. The file
   that it writes has exactly the record that it worked out.
 - `init` only writes a record if it found none under that lock.
+- A collector whose witness is found to have been stopped is added to the outages that are read, and
+  that finding is only cleared once its outage has been saved. Starting and finding witnesses is only
+  tested.
 - `ask` and `status` save nothing and run nothing. They may create the empty folders that are locks.
 
 The proofs are each about one process, and stop at the calls that lock, read, save and run. So these
@@ -246,7 +252,10 @@ are only tested:
 - That outages and bookings survive kills, power failures and disk errors, on a simulated machine.
 - That a script's processes are stopped, or else hold off checks, when it fails or when the wrapper,
   the tracker or both are killed. This has the limits given under "Writing a script".
-- `release`, which takes a person's word that a process is a daemon.
+- That a collector which was restored inside a script counts as down once that script is stopped.
+- `release`, which takes a person's word that a process is a daemon, and that it's refused while
+  the process could still be stopped.
+- That a check has the same result and output in a terminal as outside one.
 - That every collector starts as down after a lost record.
 - The names of the files, the reading of the command line, and all that's printed, including
   refusals, the slot that `book` prints, and `status`.

@@ -1,5 +1,8 @@
 # Reviews
 
+Of the bugs below, two are still open: bug 4 of the first review, and bug 2 of the second. The rest
+have been fixed, and so has the gap about a slot's fraction of a second.
+
 ## 2027-01-07, of d23a1bd
 
 Tried on the built program: odd and huge durations and times, malformed and empty schedules, odd
