@@ -1769,7 +1769,7 @@ fn Model.write_schedule(self, start: Moment) {
 test "any series of commands agrees with a plain model" (steps: Steps) {
   with_site(() => {
     Exec.register("quick", Script {})
-    start = Clock.now()
+    start = Clock.now().round_down(1s)  // Otherwise `book` would round its hours up.
     var model = Model {}, is_used = false
     for step in steps {
       match step {
