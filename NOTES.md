@@ -35,7 +35,8 @@ None.
 17. A script starts within five seconds of its grant and before it's due to end, or not at all.
 18. Stopping a script never kills a collector that counts as available because a run inside it
     restored it, or because it was released and checked.
-19. A check has the same result in a terminal as outside one, and its output reaches the same streams.
+19. A check has the same result in a terminal as outside one, and its output reaches the same
+    streams.
 
 ## Other rules that a user would notice
 
@@ -47,10 +48,12 @@ None.
 - A script that is missing or isn't executable is rejected before any outage is recorded.
 - A script doesn't get the caller's descriptors above 2, so `<(…)` can't be one of its arguments.
 - In a terminal, a check's output and errors may be interleaved differently from how it wrote them.
-  It only waits for a paused terminal after some megabytes. One that can't be started exits with 127.
+  It only waits for a paused terminal after some megabytes. One that can't be started exits with
+  127.
 - A check whose command is interrupted or killed leaves the collector up or down, as it was.
 - When a script is stopped, each collector that was run inside it, or checked there while down,
-  counts as down, even if none of its processes was killed. `status` dates that from the inner command.
+  counts as down, even if none of its processes was killed. `status` dates that from the inner
+  command.
 - Such a collector can't be checked or run until the scripts that were around it have ended, except
   from inside them. That's refused with 3. A check that was under way exits with 4.
 - A collector has one script or check at a time. A second is refused, and only a booked run waits.

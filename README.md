@@ -134,12 +134,13 @@ that script is stopped, the collector is stopped with it, and counts as down unt
 check. To notice that, the inner wrapper leaves a process, `safe-offline SITE witness`, which is
 stopped along with the rest, or else ends when the outer script does.
 
-After a failure, a collector that the script restarted looks like unfinished work too, as it does if the wrapper
-is killed just as its script exits. The refusal lists the processes. Once you're sure that they're
-only daemons, name them all in `release`, and run `check`. They keep running. Run `release` as root
-if they belong to several users, since nobody else can see which of another user's have the lock.
-It's refused with 3 while a tracker could still stop them, which is for up to ten seconds after the
-wrapper is killed, and for as long as a script that this one ran inside is running.
+After a failure, a collector that the script restarted looks like unfinished work too, as it does if
+the wrapper is killed just as its script exits. The refusal lists the processes. Once you're sure
+that they're only daemons, name them all in `release`, and run `check`. They keep running. Run
+`release` as root if they belong to several users, since nobody else can see which of another user's
+have the lock. It's refused with 3 while a tracker could still stop them, which is for up to ten
+seconds after the wrapper is killed, and for as long as a script that this one ran inside is
+running.
 
 ## Limits
 
@@ -218,8 +219,8 @@ Proved about a check:
 
 - No command drops an outage unless it has just run the check that this site's map gives for that
   collector, with those arguments and that time limit, and the check exited with 0. In a terminal
-  it's run by a second copy of this program, which exits with 0 just if the program that it was given
-  does. That the arguments reach that copy unchanged is only tested.
+  it's run by a second copy of this program, which exits with 0 just if the program that it was
+  given does. That the arguments reach that copy unchanged is only tested.
 - A check doesn't clear a fault that was recorded after it began, unless the record is lost and
   started again with `init` during that check.
 - A check that doesn't exit with 0 is recorded as an outage, and so is a `down`, unless the command
@@ -236,8 +237,8 @@ Proved about the record of outages:
   that it writes has exactly the record that it worked out.
 - `init` only writes a record if it found none under that lock.
 - A collector whose witness is found to have been stopped is added to the outages that are read, and
-  that finding is only cleared once its outage has been saved. Starting and finding witnesses is only
-  tested.
+  that finding is only cleared once its outage has been saved. Starting and finding witnesses is
+  only tested.
 - `ask` and `status` save nothing and run nothing. They may create the empty folders that are locks.
 
 The proofs are each about one process, and stop at the calls that lock, read, save and run. So these
@@ -263,9 +264,10 @@ are only tested:
 - That a valid request gets through without an error. Generated series of commands are compared
   with a plain model.
 - Speed: a decision takes about 0.1 s with 1,000 collectors, 5,000 substations and 270,000 cuts, and
-  so does a search of thirty days. There, on four cores, a hundred runs can wait for any reason while
-  `down` and `check` take under two seconds. If they all become able to start at once, the last one
-  does so after about four. `slow/waiting.sh` tests that, and the other tests try one kind of wait.
+  so does a search of thirty days. There, on four cores, a hundred runs can wait for any reason
+  while `down` and `check` take under two seconds. If they all become able to start at once, the
+  last one does so after about four. `slow/waiting.sh` tests that, and the other tests try one kind
+  of wait.
 
 One thing is slower, and can make a run miss its five seconds, or a slot with little time to spare.
 If one substation has all 1,000 collectors, a decision takes seconds for a slot of a week or with
