@@ -508,9 +508,15 @@ test "a release is refused below a script's tracker, even if its lock is hidden,
       write_file("/proc/{pid}/stat", "{pid} (a) b) S {parent} {"0 ".repeat(17)}5 0\n")
     }
 
-    (name, limit, exit_code) =
-      each(("stet-exec", "unlimited", 3), ("stet-exec", "1000000", 0), ("systemd", "unlimited", 0))
+    (name, limit, descriptor, exit_code) = each(
+      ("stet-exec", "1000000", "lock:\t1: FLOCK  ADVISORY  READ\n", 3),
+      ("stet-exec", "unlimited", "pos:\t0\n", 0),
+      ("stet-exec", "unlimited", "hidden", 3),
+      ("stet-exec", "1000000", "hidden", 0),
+      ("systemd", "unlimited", "hidden", 0),
+    )
 
+    if descriptor != "hidden" { write_file("/proc/76/fdinfo/3", descriptor) }
     write_file("/proc/76/cmdline", "{name}\04\0")
     write_file("/proc/76/limits", "Max file size  {limit}  unlimited\n")
     expect tool("release a 77").exit_code == exit_code

@@ -34,14 +34,14 @@ pub fn around_self() -> List<Tracker> { around(Process.pid()) }
 // Whether this process has a controlling terminal, which a check's tracker would pass on.
 pub fn has_terminal() -> Bool { look_up(Process.pid()) is some(own) and own.terminal != 0 }
 
-// Any Stet program can have trackers, but only a script's has its lock, and a child with its mark.
-// The lock is hidden from other users, and the mark can be lost, so either will do.
+// Any Stet program can have trackers, but only a script's has its lock. Another user's locks are
+// hidden, so there a marked child has to do, though it may be an orphan of some other script.
 fn tracks_script(pid: Int, child: Int) -> Bool {
   if not is_tracker(pid) { return false }
-  (read_file(pid, "/proc/{pid}/fdinfo/3") is some(details) and details.contains("FLOCK"))
-    or (read_file(pid, "/proc/{pid}/limits") is some(outer)
-      and read_file(child, "/proc/{child}/limits") is some(inner)
-      and marks.adds_mark(outer, inner))
+  if read_file(pid, "/proc/{pid}/fdinfo/3") is some(details) { return details.contains("FLOCK") }
+  read_file(pid, "/proc/{pid}/limits") is some(outer)
+    and read_file(child, "/proc/{child}/limits") is some(inner)
+    and marks.adds_mark(outer, inner)
 }
 
 // A zombie has no command line.
