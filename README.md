@@ -150,8 +150,12 @@ running.
   stops the collector after the check, that outage is unknown, and a substation can go dark.
 - Scripts may use sudo, ssh or systemd, or wrap a script of another site. After a failure or a kill
   that work may not be found, and a check can pass while it runs.
-- The scripts around a process are found through /proc. With `hidepid`, or from another container,
-  one may be missed, and stopping it can then kill a collector that counts as available.
+- The scripts around a process are found through /proc. One may be missed with `hidepid`, from
+  another container, or by a user other than root if the script has changed its `ulimit -f`.
+  Stopping it can then kill a collector that counts as available. And below the tracker of some
+  other Stet program, only root can `release`.
+- A collector and its witness are signalled together. Unless it's the wrapper that was killed, the
+  collector counts as available for the moment that the witness takes to die.
 - A site whose whole `state/` is empty or gone looks new, so `init` counts every collector as
   available.
 - A collector counts again when its scheduled cut ends, with no check. If it didn't come back,

@@ -170,7 +170,8 @@ type Command =
   | release(collector: Text, pids: Pids)  // say that a script left only these daemons
   | status(Forecast)  // list the outages and bookings, and warn of shortages
   | init  // start the record of outages, for a new site or after it was lost
-  | witness(collector: Text, pid: Pid, start_time: Int)  // only for this program's own use
+  // only for this program's own use
+  | witness(collector: Text, pid: Pid, start_time: Int, wrapper: Int)
   | detach(check: Script)  // only for this program's own use
 
 data Request {
@@ -240,8 +241,8 @@ fn perform(options: Options) -> u8 {
     :release(collector, pids) => commands.release(folder, collector, pids)
     :status(forecast) => commands.status(folder, forecast.ahead)
     :init => commands.init(folder)
-    :witness(collector, pid, start_time) =>
-      commands.witness(folder, Tie { collector, tracker: Tracker { pid, start_time } })
+    :witness(collector, pid, start_time, wrapper) =>
+      commands.witness(folder, Tie { collector, tracker: Tracker { pid, start_time, wrapper } })
     :detach(check) => return programs.run_detached(check)
   }
 

@@ -524,7 +524,7 @@ test "a release is refused below a script's tracker, even if its lock is hidden,
 }
 
 // Leaves what a script does when it's stopped, after b was restored inside it.
-fn break_tie_of_b() { io.make_folders("site/state/ties/b+77+5") }
+fn break_tie_of_b() { io.make_folders("site/state/ties/b+77+5+76") }
 
 test "a collector with a broken tie is down for every command, until it passes its check" {
   with_site(() => {

@@ -187,7 +187,7 @@ pub fn start_witness(folder: Path, tie: Tie, held: io.File) {
     limits: [exec.ResourceLimit { ..inherited, soft: inherited.hard }],
   }
 
-  Tracker { pid, start_time } = tie.tracker
+  Tracker { pid, start_time, wrapper } = tie.tracker
   words: List<Text> = [
     exec.path_argument(folder),
     "witness",
@@ -195,6 +195,7 @@ pub fn start_witness(folder: Path, tie: Tie, held: io.File) {
     tie.collector,
     "{pid}",
     "{start_time}",
+    "{wrapper}",
   ]
   var ready = List<u8>()
   if not (exec.start_detached(exec.any_program("/proc/self/exe", words), options) is :started(child)

@@ -138,22 +138,24 @@ pub fn Store.save(self, ledger: Ledger) {
 // so it's *tied* to the script's tracker. A tie is a folder, which is kept locked by a *witness*: a
 // process below that tracker, which is killed along with the rest. If the witness outlives the
 // tracker, it removes the tie. So a tie that isn't locked is *broken*, and its collector may be
-// dead.
+// dead. So is one whose tracker has lost its wrapper, since the witness takes a moment to die.
 pub data Tie { collector: Text, tracker: Tracker }
 
 fn Store.ties_folder(self) -> Path { "{@folder}/ties" }
 
 fn Store.tie_folder(self, tie: Tie) -> Path {
-  "{@ties_folder()}/{tie.collector}+{tie.tracker.pid}+{tie.tracker.start_time}"
+  Tracker { pid, start_time, wrapper } = tie.tracker
+  "{@ties_folder()}/{tie.collector}+{pid}+{start_time}+{wrapper}"
 }
 
 fn parse_tie(name: Str) -> Tie? {
-  [collector, pid, start_time] = name.split('+').list() else return none
+  [collector, pid, start_time, wrapper] = name.split('+').list() else return none
   Tie {
     collector,
     tracker: Tracker {
       pid: try trackers.Pid.of(try pid.to_int()),
       start_time: try start_time.to_int(),
+      wrapper: try wrapper.to_int(),
     },
   }
 }
@@ -162,7 +164,9 @@ pub fn Store.broken_ties(self) -> List<Tie> {
   claim never uses files except [files.read, io.lock]
 
   names = io.list_names(@ties_folder()) catch io.Error { reason: :missing, .. } { return [] }
-  names.filter_map(name => parse_tie(name)).filter(tie => is_unlocked(@tie_folder(tie)))
+  names
+    .filter_map(name => parse_tie(name))
+    .filter(tie => is_unlocked(@tie_folder(tie)) or tie.tracker.has_lost_wrapper())
 }
 
 // Returns the lock to give a witness, or none if this tie has one already.
@@ -244,8 +248,9 @@ pub fn Store.take_turn(self, collector: Str) -> Turn {
 // ignores SIGTERM would pass its check meanwhile. From below the tracker, it will be tied again.
 fn Store.settled_ties(self, collector: Str) -> List<Tie> {
   ties = @broken_ties().filter(tie => tie.collector == collector)
-  if ties.any(tie => tie.tracker.is_running() and not trackers.around_self().has(tie.tracker)) {
-    fail Busy.tracked
+  for tie in ties {
+    is_above = trackers.around_self().any(tracker => tracker.pid == tie.tracker.pid)
+    if tie.tracker.is_running() and not is_above { fail Busy.tracked }
   }
 
   ties

@@ -6,8 +6,9 @@ import io
 import unix
 import ./marks
 
-// The start time tells it from a later process that has the same ID.
-pub data Tracker { pid: Pid, start_time: Int }
+// The start time tells it from a later process that has the same ID. `wrapper` is the parent that
+// it had when it was found.
+pub data Tracker { pid: Pid, start_time: Int, wrapper: Int }
 
 pub type Pid = Int where it > 0
 
@@ -15,12 +16,21 @@ pub fn Tracker.is_running(self) -> Bool {
   look_up(@pid)?.start_time == @start_time and is_tracker(@pid)
 }
 
+// If so, it's stopping its script, or is just about to.
+pub fn Tracker.has_lost_wrapper(self) -> Bool {
+  look_up(@pid) is some(process) and process.parent != @wrapper and @is_running()
+}
+
 // Returns the trackers of scripts that are above this process, or are this process, of any site.
 pub fn around(pid: Int) -> List<Tracker> {
   var found = List<Tracker>(), child = pid
   for process in ancestry(pid) {
     if tracks_script(process.pid, child) {
-      found.push(Tracker { pid: process.pid, start_time: process.start_time })
+      found.push(Tracker {
+        pid: process.pid,
+        start_time: process.start_time,
+        wrapper: process.parent,
+      })
     }
 
     child = process.pid
@@ -34,8 +44,8 @@ pub fn around_self() -> List<Tracker> { around(Process.pid()) }
 // Whether this process has a controlling terminal, which a check's tracker would pass on.
 pub fn has_terminal() -> Bool { look_up(Process.pid()) is some(own) and own.terminal != 0 }
 
-// Any Stet program can have trackers, but only a script's has its lock. Another user's locks are
-// hidden, so there a marked child has to do, though it may be an orphan of some other script.
+// Any Stet program can have trackers, but only a script's has its lock. Only root can see that,
+// so otherwise a marked child has to do, though it may be an orphan of some other script.
 fn tracks_script(pid: Int, child: Int) -> Bool {
   if not is_tracker(pid) { return false }
   if read_file(pid, "/proc/{pid}/fdinfo/3") is some(details) { return details.contains("FLOCK") }

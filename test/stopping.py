@@ -9,7 +9,7 @@ if [ "${2-}" ]; then handling=--ignore-signal=TERM; else handling=--default-sign
 setsid env $handling sh -c "echo \\$\\$ > $1.new; mv $1.new $1.pid; exec sleep 100" < /dev/null > /dev/null 2>&1 &
 until grep -qsx $! $1.pid; do sleep 0.01; done""")
 write_script("probe", """\
-[ ! -e probe ] || exec ./probe
+[ ! -e probe ] || exec sh probe
 grep -qs '^State:[^Z]*$' /proc/$(cat $SAFE_OFFLINE_COLLECTOR.pid)/status""")
 
 # `./linger NAME` keeps a script going until there's a file NAME.exit, which has its exit code.
@@ -57,6 +57,11 @@ def start(site, line):
     command = [PROGRAM, site, "run", "a", "--for", "1h", "--", "sh", "-c", f"{line}; ./linger {site}/a; exit"]
     wrapper = subprocess.Popen(command, stderr=subprocess.DEVNULL)
     script = read_pid(f"{site}/a.script")
+
+    # A wrapper that's interrupted before it has seen its script start kills it all at once.
+    for _ in range(3):
+        time.sleep(0.05)
+        eventually(lambda: re.search(r"State:\s*S", open(f"/proc/{wrapper.pid}/status").read()))
     return wrapper, parent_of(script), script
 
 
@@ -73,6 +78,7 @@ def stop(how, wrapper, script):
         os.kill(script, signal.SIGKILL)
     elif how == "Ctrl-C twice":
         wrapper.send_signal(signal.SIGINT)
+        eventually(lambda: not is_running(script))  # Otherwise the two could be taken for one.
         time.sleep(0.5)
         wrapper.send_signal(signal.SIGINT)
     else:
@@ -125,15 +131,18 @@ def restore_inside(site, is_same_site, way, manner=""):
 def restored_and_stopped(site, is_same_site, way, how, manner):
     outer_site, daemon, wrapper, tracker, script = restore_inside(site, is_same_site, way, manner)
     stop(how, wrapper, script)
+    if how == "SIGKILL":
+        wrapper.wait()
+        assert is_down(site, "b")
     if manner == "stubborn":
         # It would pass its check, but is about to be killed.
         eventually(lambda: is_down(site, "b"))
         expect(3, site, "check", "b")
         expect(3, site, *"run b --for 1m -- true".split())
-    eventually(lambda: not is_running(daemon))
-    assert is_down(site, "b")
     wrapper.wait()
+    assert is_down(site, "b")
     eventually(lambda: not is_running(tracker))
+    assert not is_running(daemon) and is_down(site, "b")
     if is_same_site:
         assert "Orlando dark" in expect(3, site, *"run c --for 1h -- true".split()).stderr
 
@@ -162,6 +171,17 @@ def restored_and_left_running(site, is_same_site, way, exit_code):
     assert tool(outer_site, "check", "a").returncode == 0 or release_all(outer_site, "a")
     expect(1, outer_site, "run", "a", "--for", "1m", "--", "sh", "-c", "kill -9 $$")
     assert is_running(daemon) and not is_down(site, "b")
+
+
+def witness_is_slow(site):
+    _, daemon, wrapper, tracker, _ = restore_inside(site, True, "run")
+    witness = int(subprocess.check_output(["pgrep", "-P", str(tracker), "-f", " witness "]))
+    os.kill(witness, signal.SIGSTOP)  # as if the machine were too busy to run it
+    wrapper.kill()
+    wrapper.wait()
+    assert is_down(site, "b")
+    eventually(lambda: not is_running(tracker))
+    assert not is_running(daemon) and is_down(site, "b")
 
 
 def only_checked_inside(site):
@@ -200,6 +220,7 @@ cases = [
     *[(restored_and_stopped, False, "run", "script", manner) for manner in ["", "stubborn"]],
     *[(restored_and_left_running, True, way, code) for way in ["run", "run inside a third"] for code in [0, 1]],
     (restored_and_left_running, False, "run", 0),
+    (witness_is_slow,),
     (only_checked_inside,),
     (restored_again_after_a_stop,),
 ]
