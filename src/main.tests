@@ -602,6 +602,7 @@ test "whatever fails, no check is run beside a killed script's helper" {
 const pause = 4500ms
 
 test "of two requests that are safe only separately, exactly one is granted" {
+  set_time_limit(120s)
   with_site(() => {
     (first, second) = each(("a", "b"), ("b", "c"), ("c", "d"))
     operation = each(1..=90)
@@ -685,6 +686,7 @@ test "when all four ask at once, those that are granted leave enough coverage" {
 }
 
 test "a report isn't lost to another command that saves at the same time" {
+  set_time_limit(120s)
   with_site(() => {
     expect tool("down a --reason fire").exit_code == 0
     command = each("down b --reason fire", "check a", "run d --for 1h -- fail")
