@@ -6,12 +6,13 @@ None.
 
 ## Rules that must always hold
 
-1. No granted outage takes a substation below its required number of collectors at any moment of
-   the time asked for, given the recorded outages and the scheduled power cuts.
+1. No granted outage, booked or not, takes a substation below its required number of collectors at
+   any moment of the time asked for, given the recorded outages and the scheduled power cuts.
 2. Two requests that are safe only separately are never both granted.
 3. A collector whose script died stays down until it passes its check. Time passing, a kill or a
    reboot never brings it back.
-4. A script never starts before its outage is safely on disk.
+4. A script starts after its outage is safely on disk, within five seconds of its grant and before
+   it's due to end, or not at all.
 5. A check only counts if it began after the script had ended and after the latest report of a
    fault. Unless the script succeeded, all that it started has to have ended too, or been released.
 6. If the map, the schedule or the record of outages is missing or can't be understood, nothing is
@@ -19,23 +20,20 @@ None.
 7. A refusal for lack of coverage names a substation that really would be short. Unless the run is
    booked, that counts the bookings as down too.
 8. Nothing is booked, and no unbooked or early run is granted, unless its slot is acceptable. An
-   early run's slot is the time that it asks for, and is judged without its own booking.
+   early run's slot is the time that it asks for, and is judged beside every booking but its own. So
+   while another booking's collector has left the map, it keeps waiting, until its slot at the
+   latest.
 9. If the map and cuts don't change, nothing fails and every script keeps to its time, a booked run
    is never refused for lack of coverage, whatever other teams ask for, even simultaneously.
-10. A booking never gets a script started that rule 1 would refuse.
-11. A booking starts at most one script, early or not, and its number is never reused.
-12. A booking lasts, through kills and reboots, until it's used, cancelled or past its end.
-13. Bookings never hold up `check`, `down` or `release`, and a run that's waiting holds up nobody.
-14. Asking to start early never costs a team its own slot: until its script is granted, its booking
-    stays as it was.
-15. `--early` counts other bookings, as `ask` does. While another booking's collector has left the
-    map, it keeps waiting, and runs in its slot at the latest.
-16. Every new slot starts and ends on a whole second, and the times that `book` prints are exactly
+10. A booking starts at most one script, early or not, and its number is never reused.
+11. A booking stays as it was until it's used, cancelled or past its end, through kills, reboots and
+    any request to start early. So asking to start early never costs a team its own slot.
+12. Bookings never hold up `check`, `down` or `release`, and a run that's waiting holds up nobody.
+13. Every new slot starts and ends on a whole second, and the times that `book` prints are exactly
     the slot's.
-17. A script starts within five seconds of its grant and before it's due to end, or not at all.
-18. Stopping a script never kills a collector that counts as available because a run inside it
+14. Stopping a script never kills a collector that counts as available because a run inside it
     restored it, or because it was released and checked.
-19. A check has the same result in a terminal as outside one, and its output reaches the same
+15. A check has the same result in a terminal as outside one, and its output reaches the same
     streams.
 
 ## Other rules that a user would notice
