@@ -1891,3 +1891,94 @@ test "any series of commands agrees with a plain model" (steps: Steps) {
     }
   })
 }
+
+// Replaces the map with one of these substations, each with how many of its collectors it requires.
+// Every collector's check is `probe`.
+fn write_map(substations: [(Str, Size, [Str])]) {
+  var map = site.CoverageMap { collectors: Map(), substations: Map() }
+  for (name, required, members) in substations {
+    var collectors = Set<Text>()
+    for member in members {
+      collectors.add(member)
+      map.collectors[member] = site.Collector { check: ["probe"] }
+    }
+
+    map.substations[name] = coverage.Substation { required, collectors }
+  }
+
+  write_file("site/coverage.json", json.encode(map))
+}
+
+test "a site that has lost its record is started again, checked, patched and reported on" {
+  with_site(() => {
+    write_map([("Orlando", 1, ["a", "b"])])
+    remove_file("site/state/outages.json")
+    write_file("site/state/leftover", "x\n")
+    Exec.register("probe", Script { steps: [:stdout("healthy\n")] })
+
+    // A fake script doesn't inherit its input, so test/run.sh tries that.
+    Exec.register("patch", Script { steps: [:stdout("patched\n")] })
+    for (command, exit_code, output, message) in [
+      ("init", 0, "", "lost"),
+      ("ask a --for 1h", 3, "", "Orlando"),
+      ("check b", 0, "healthy\n", "available"),
+      ("run a --for 1h -- patch", 0, "patched\nhealthy\n", "available"),
+      ("down b --reason lightning", 0, "", "down"),
+      ("run a --for 1h -- patch", 3, "", "Orlando"),
+    ] {
+      outcome = tool(command)
+      expect outcome.exit_code == exit_code and outcome.stdout == output
+      expect outcome.stderr.contains(message)
+    }
+  })
+}
+
+test "status reads a saved outage and booking, and warns of both" {
+  with_site(() => {
+    write_map([("Orlando", 1, ["a", "b"])])
+    write_file(
+      "site/power-cuts.json",
+      `{"b": [{"from": "2099-02-01T18:00:00+02:00", "until": "2099-02-01T20:30:00+02:00"}]}`,
+    )
+    write_file(
+      "site/state/outages.json",
+      """
+        \{
+          "outages": \{
+            "a": \{
+              "revision": 1,
+              "since": "2027-01-01T08:00:00Z",
+              "cause": \{"script_failed": ["patch", "exited with code 9"]}
+            }
+          },
+          "last_revision": 1,
+          "bookings": [[1, \{
+            "slot": \{
+              "collector": "b",
+              "window": \{"from": "2099-03-01T10:00:00Z", "until": "2099-03-01T11:00:00Z"}
+            },
+            "reason": "kernel"
+          }]],
+          "last_booking": 1
+        }
+        """,
+    )
+    expect tool("status --ahead 30000d") == CommandResult {
+      stdout: "a is down since 2027-01-01T08:00:00Z: patch exited with code 9\n"
+        + "Booking 1: b from 2099-03-01T10:00:00Z until 2099-03-01T11:00:00Z: kernel\n"
+        + "Warning: Orlando dark at 2099-02-01T16:00:00Z, with 0 of 1 required collector "
+        + "(a is down, b has a power cut)\n"
+        + "Warning: booking 1 is no longer safe: Orlando dark at 2099-03-01T10:00:00Z, "
+        + "with 0 of 1 required collector (a is down, b has booking 1)\n",
+    }
+  })
+}
+
+test "a script isn't run if the schedule misspells a collector" {
+  with_site(() => {
+    write_file("site/power-cuts.json", `{"bb": []}`)
+    outcome = tool("run a --for 1h -- patch")
+    expect outcome.exit_code == 2 and outcome.stdout == "" and outcome.stderr.contains("bb")
+    expect Exec.calls.is_empty()
+  })
+}
