@@ -21,6 +21,15 @@ pub table Exit  | code: u8 {
   check_failed  | 4
 }
 
+// A request to take a collector offline, for this long from when it's granted. With a booking,
+// that's in the booking's slot, or sooner if it may be early.
+pub data Request {
+  collector: Text,
+  duration: Duration,
+  booking: Int? = none,
+  may_be_early: Bool = false,
+}
+
 // A request that can't be granted now, but may be later.
 pub data Refused { reasons: List<Text> }
 
@@ -136,42 +145,39 @@ pub fn init(folder: Path) -> Exit {
   :ok
 }
 
-// A request that can be granted, with the collector's turn and the ledger to save. It borrows the
-// lock, so it can't keep the turn from other requests once the site is open to them.
-data Approval { locked: read Store, turn: Turn, proposed: Ledger, is_early: Bool, due: Moment }
+// A request that can be granted, with the collector's turn, and the ledger without the booking that
+// it uses. It borrows the lock, so it can't keep the turn from other requests once the site is open
+// to them.
+data Approval { locked: read Store, turn: Turn, recorded: Ledger, is_early: Bool, window: Window }
 
 // Decides a request, and fails unless it can be granted. A booked one uses up its booking, and in
 // its slot it's judged without regard to any others.
 fn approve(
   folder: Path,
   locked: Store,
-  collector: Str,
-  duration: Duration,
-  script: Str,
-  booking: Int?,
-  may_be_early: Bool,
+  request: Request,
   ahead: site.Schedule? = none,
 ) -> Approval {
   // Nothing stricter than the request is judged, so a refusal is about this request.
   claim before expect_coverage(known, judged, asked, during) {
     (last read_facts(from, _) returned read and from == folder and identical(read, known))
-      and asked == collector
+      and asked == request.collector
       and during.from == known.now
-      and during.until == known.now + duration
-      and every name in judged { name == collector or known.ledger.outages.has(name) }
+      and during.until == known.now + request.duration
+      and every name in judged { name == request.collector or known.ledger.outages.has(name) }
   }
 
   claim before expect_acceptable(known, slot) {
     last read_facts(from, _) returned read
       and from == folder
-      and match booking {
-        some(number) => may_be_early
+      and match request.booking {
+        some(number) => request.may_be_early
           and read.ledger.bookings.get(number) is some(used)
           and read.now < used.slot.window.from
           and identical(read.without_booking(number), known)
         none => identical(read, known)
       }
-      and is_slot(slot, collector, known.now, duration)
+      and is_slot(slot, request.collector, known.now, request.duration)
   }
 
   // There's no other reason to refuse it.
@@ -179,23 +185,24 @@ fn approve(
     expect_coverage failed Refused(_)
       or Store.take_turn failed Busy(_)
       or expect_acceptable failed Refused(_)
-      or (booking is not none
+      or (request.booking is not none
         and last booked_window returned booked
         and last read_facts returned facts
-        and if may_be_early and facts.now < booked.from {
+        and if request.may_be_early and facts.now < booked.from {
           expect_known_bookings failed _
         } else {
-          facts.now < booked.from or booked.until < facts.now + duration
+          facts.now < booked.from or booked.until < facts.now + request.duration
         })
   }
 
   facts = read_facts(folder, locked, ahead)
+  Request { collector, duration, booking, may_be_early } = request
   facts.map.expect_collector(collector, "the command")
   turn = take_turn(locked, collector)
   window = Window { from: facts.now, until: facts.now + duration }
-  var proposed = copy facts.ledger
-  proposed.record(collector, :maintenance(script, window.until), facts.now)
-  down = proposed.down()
+  var recorded = copy facts.ledger
+  var down = recorded.down()
+  down.add(collector)
   var is_early = false
   if booking is some(number) {
     booked = booked_window(facts.ledger, number, collector)
@@ -213,7 +220,7 @@ fn approve(
       }
     }
 
-    proposed.end_booking(number)
+    recorded.end_booking(number)
   } else {
     expect_known_bookings(facts)
     expect_acceptable(facts, Slot { collector, window })
@@ -222,7 +229,7 @@ fn approve(
     proof slots.safe_slot_has_coverage(facts, Slot { collector, window }, down, window)
   }
 
-  Approval { locked, turn, proposed, is_early, due: window.until }
+  Approval { locked, turn, recorded, is_early, window }
 }
 
 spec fn is_slot(slot: Slot, collector: Str, start: Moment, duration: Duration) -> Bool {
@@ -243,7 +250,7 @@ fn booked_window(recorded: Ledger, number: Int, collector: Str) -> Window {
 
 fn no_booking(number: Int) -> error.Error { error.other("there's no current booking {number}") }
 
-pub fn ask(folder: Path, collector: Str, duration: Duration) -> Exit {
+pub fn ask(folder: Path, request: Request) -> Exit {
   claim if fails Refused(_) { approve failed Refused(_) }
 
   // It saves nothing. All that it may make is the empty folders that are locks.
@@ -256,10 +263,10 @@ pub fn ask(folder: Path, collector: Str, duration: Duration) -> Exit {
   ]
 
   locked = store.lock(folder)
-  approval = approve(folder, locked, collector, duration, "", none, false)
+  approval = approve(folder, locked, request)
   _ = take approval
   _ = take locked
-  tell("{collector} could be taken offline now, but nothing is reserved")
+  tell("{request.collector} could be taken offline now, but nothing is reserved")
   :ok
 }
 
@@ -270,15 +277,11 @@ data Grant { turn: Turn, is_early: Bool, start_by: Moment }
 
 // Decides a request and records its outage under one hold of the lock, so that the next request
 // is judged with this collector down.
-fn grant(
-  folder: Path,
-  collector: Str,
-  duration: Duration,
-  script: Str,
-  booking: Int?,
-  may_be_early: Bool,
-) -> Grant {
-  claim if succeeds { Store.save returned _ and result.turn.collector == collector }
+fn grant(folder: Path, request: Request, script: Str) -> Grant {
+  claim if succeeds {
+    Store.save returned _ and result.turn.collector == request.collector
+  }
+
   claim store.lock.calls.size <= 1
   claim if fails Refused(_) { Store.save never called }
   claim if fails { Store.save never called or Store.save failed _ }
@@ -287,7 +290,7 @@ fn grant(
   // before the save.
   claim after Store.save returned _ { Clock.now never called }
   claim if succeeds {
-    (last read_facts returned facts and result.start_by <= facts.now + duration)
+    (last read_facts returned facts and result.start_by <= facts.now + request.duration)
       and (last Clock.now returned now and result.start_by <= now + 5s)
   }
 
@@ -295,7 +298,7 @@ fn grant(
   claim if succeeds {
     last read_facts returned facts
       and result.is_early
-        == (booking is some(number)
+        == (request.booking is some(number)
           and facts.ledger.bookings.get(number) is some(used)
           and facts.now < used.slot.window.from)
   }
@@ -303,7 +306,7 @@ fn grant(
   // What's saved is what was loaded, plus this collector.
   claim before Store.save(saving, saved) {
     last Store.load(loading) returned loaded and loading.is_same_hold(saving) and every name: Text {
-      saved.outages.has(name) == (loaded.outages.has(name) or name == collector)
+      saved.outages.has(name) == (loaded.outages.has(name) or name == request.collector)
     }
   }
 
@@ -321,41 +324,46 @@ fn grant(
       and from == folder
       and reading.is_same_hold(saving)
       and saving.is_for(folder)
-      and coverage.is_safe(collector, facts.map.substations, saved.down(), facts.cuts, Window {
-        from: facts.now,
-        until: facts.now + duration,
-      })
+      and coverage.is_safe(
+        request.collector,
+        facts.map.substations,
+        saved.down(),
+        facts.cuts,
+        Window { from: facts.now, until: facts.now + request.duration },
+      )
   }
 
   // It's inside its own collector's booking, or else it's acceptable. Only an early run may use a
   // booking that hasn't begun, and is judged without it. That same save uses the booking up.
   claim before Store.save(_, saved) {
-    last read_facts returned facts and match booking {
+    last read_facts returned facts and match request.booking {
       some(number) => facts.ledger.bookings.get(number) is some(used)
-        and used.slot.collector == collector
+        and used.slot.collector == request.collector
         and not saved.bookings.has(number)
         and if used.slot.window.from <= facts.now {
-          facts.now + duration <= used.slot.window.until
+          facts.now + request.duration <= used.slot.window.until
         } else {
-          may_be_early and slots.is_acceptable(facts.without_booking(number), Slot {
-            collector,
-            window: Window { from: facts.now, until: facts.now + duration },
+          request.may_be_early and slots.is_acceptable(facts.without_booking(number), Slot {
+            collector: request.collector,
+            window: Window { from: facts.now, until: facts.now + request.duration },
           })
         }
       none => slots.is_acceptable(facts, Slot {
-        collector,
-        window: Window { from: facts.now, until: facts.now + duration },
+        collector: request.collector,
+        window: Window { from: facts.now, until: facts.now + request.duration },
       })
     }
   }
 
   // Many booked runs may become able to start at once.
-  ahead = if booking is none { none } else { site.read_ahead(folder) }
+  ahead = if request.booking is none { none } else { site.read_ahead(folder) }
   locked = store.lock(folder)
-  approval = approve(folder, locked, collector, duration, script, booking, may_be_early, ahead)
-  start_by = min(Clock.now() + max_start_delay, approval.due)
-  locked.save(approval.proposed)
-  Grant { turn: take approval.turn, is_early: approval.is_early, start_by }
+  Approval { turn, recorded, is_early, window, .. } = approve(folder, locked, request, ahead)
+  var proposed = recorded
+  proposed.record(request.collector, :maintenance(script, window.until), window.from)
+  start_by = min(Clock.now() + max_start_delay, window.until)
+  locked.save(proposed)
+  Grant { turn, is_early, start_by }
 }
 
 // How often a waiting run looks again. It has to start within five seconds of becoming able to.
@@ -363,52 +371,48 @@ const retry_interval = 2s
 
 // Asks until it's granted, from the start of the booking's slot, or from now if it may be early. It
 // holds no lock in between.
-fn grant_booked(
-  folder: Path,
-  collector: Str,
-  duration: Duration,
-  script: [Text],
-  number: Int,
-  may_be_early: Bool,
-) -> Grant {
+fn grant_booked(folder: Path, request: Request, script: [Text]) -> Grant {
   // It only gives up once it no longer fits.
   claim if fails Refused(_) {
     any booked_window returned booked {
-      last Clock.now returned now and now > booked.until - duration
+      last Clock.now returned now and now > booked.until - request.duration
     }
   }
 
   // Asking costs nothing. Its only save is the grant, after which it neither waits nor is refused.
   claim before Store.save(_, saved) {
-    Store.save never called and saved.outages.get(collector)?.cause is some(:maintenance(_, _))
+    Store.save never called
+      and saved.outages.get(request.collector)?.cause is some(:maintenance(_, _))
   }
 
   claim if fails { Store.save never called or Store.save failed _ }
 
-  site.read_map(folder).expect_collector(collector, "the command")
-  slot = booked_window(store.lock(folder).load(), number, collector)
+  number = request.booking else panic("only a booked run waits")
+  site.read_map(folder).expect_collector(request.collector, "the command")
+  slot = booked_window(store.lock(folder).load(), number, request.collector)
   if slot.until <= Clock.now() { fail no_booking(number) }
-  if duration >= slot.until - slot.from {
+  if request.duration >= slot.until - slot.from {
     fail error.other("--for has to be shorter than the slot of booking {number}")
   }
 
-  last_start = slot.until - duration
+  last_start = slot.until - request.duration
   var reasons = List<Text>(), left_running = List<Int>(), recent: site.RecentCuts? = none
   loop {
     invariant Store.save never called
 
     now = Clock.now()
     if now > last_start { break }
-    if now >= slot.from or may_be_early {
+    if now >= slot.from or request.may_be_early {
       programs.expect_runnable(script)  // It may have gone during the wait.
       {
         // The first try in its slot usually succeeds, so it isn't judged twice.
         is_first_try = now >= slot.from and reasons.is_empty()
-        if is_first_try or look_for_obstacle(folder, collector, duration, number, edit recent) {
-          look_at_turn(folder, collector, edit left_running)
+        if is_first_try
+            or look_for_obstacle(folder, request.collector, request.duration, number, edit recent) {
+          look_at_turn(folder, request.collector, edit left_running)
         }
 
-        return grant(folder, collector, duration, script[0], number, may_be_early)
+        return grant(folder, request, script[0])
       } catch Refused(refused) {
         // What kept it from starting early may have no bearing on its slot.
         if now >= slot.from { reasons = refused.reasons }
@@ -422,7 +426,7 @@ fn grant_booked(
     }
 
     // It may have been cancelled, or used by another run.
-    _ = booked_window(store.lock(folder).load(), number, collector)
+    _ = booked_window(store.lock(folder).load(), number, request.collector)
   }
 
   reasons.push_unique(report.describe_misfit(number, slot))
@@ -474,23 +478,18 @@ fn look_at_turn(folder: Path, collector: Str, edit left_running: List<Int>) {
   }
 }
 
-pub fn run(
-  folder: Path,
-  collector: Str,
-  duration: Duration,
-  script: [Text],
-  booking: Int?,
-  may_be_early: Bool,
-) -> Exit {
+pub fn run(folder: Path, request: Request, script: [Text]) -> Exit {
   claim if fails Refused(_) { approve failed Refused(_) or grant_booked failed Refused(_) }
 
   programs.expect_runnable(script)
 
   // Only the script's name is recorded, since its arguments may be secret.
   name = script[0]
-  Grant { turn, is_early, start_by } = match booking {
-    some(number) => grant_booked(folder, collector, duration, script, number, may_be_early)
-    none => grant(folder, collector, duration, name, none, false)
+  collector = request.collector
+  Grant { turn, is_early, start_by } = if request.booking is none {
+    grant(folder, request, name)
+  } else {
+    grant_booked(folder, request, script)
   }
 
   renew_ties(folder, turn)

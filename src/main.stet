@@ -6,7 +6,7 @@ import error
 import exec
 import io
 import time
-import ./commands { Exit }
+import ./commands { Exit, Request }
 import ./ledger
 import ./programs
 import ./report { tell }
@@ -17,15 +17,15 @@ import ./trackers { Pid, Tracker }
 // A script only starts once the outage that its command line asks for has been granted and saved.
 claim before programs.run_script(script, turn, start_by) {
   last cli.read<Options> returned options
-    and options.command is :run(collector, words, request)
+    and options.command is :run(collector, words, given)
     and words == script
     and collector == turn.collector
-    and any commands.grant(folder, granted, duration, _, booking, may_be_early) returned grant {
+    and any commands.grant(folder, request, _) returned grant {
       folder == options.site.path()
-        and granted == collector
-        and duration == request.duration
-        and booking == request.booking
-        and may_be_early == request.early
+        and request.collector == collector
+        and request.duration == given.duration
+        and request.booking == given.booking
+        and request.may_be_early == given.early
         and start_by == grant.start_by
     }
 }
@@ -109,7 +109,7 @@ claim before Store.save(_, saved) {
 claim before ledger.Ledger.end_booking(_, number) {
   last cli.read<Options> returned options and match options.command {
     :cancel(cancelled) => cancelled == number
-    :run(_, _, request) => request.booking == number
+    :run(_, _, given) => given.booking == number
     else => false
   }
 }
@@ -161,8 +161,8 @@ data Options {
 }
 
 type Command =
-  | run(collector: Text, script: Script, RunRequest)  // run a script that takes a collector offline
-  | ask(collector: Text, Request)  // say whether a collector could be taken offline now
+  | run(collector: Text, script: Script, RunOptions)  // run a script that takes a collector offline
+  | ask(collector: Text, AskOptions)  // say whether a collector could be taken offline now
   | book(collector: Text, Wish)  // book a slot in which to run a script
   | cancel(number: Int)  // end a booking
   | check(collector: Text)  // run a collector's health check, and record what it finds
@@ -174,11 +174,11 @@ type Command =
   | witness(collector: Text, pid: Pid, start_time: Int, wrapper: Int)
   | detach(check: Script)  // only for this program's own use
 
-data Request {
+data AskOptions {
   duration: Length,  // how long the script and the health check may take, such as 45m
 }
 
-data RunRequest {
+data RunOptions {
   duration: Length,  // how long the script and the health check may take, such as 45m
   booking: Int?,     // wait for this booking's slot, and run in it
   early: Bool,       // start before that slot, as soon as the collector can be taken offline
@@ -205,9 +205,9 @@ type Length = Duration where it > 0s, "has to be longer than 0s"
 type Leeway = Duration where it >= 0s, "can't be negative"
 
 Options is cli.Cli { site as "SITE", command as "COMMAND" }
-Request is cli.Cli { duration as "--for DURATION" }
+AskOptions is cli.Cli { duration as "--for DURATION" }
 
-RunRequest is cli.Cli { duration as "--for DURATION", booking as "--booking NUMBER" }
+RunOptions is cli.Cli { duration as "--for DURATION", booking as "--booking NUMBER" }
 
 Wish is cli.Cli {
   duration as "--for DURATION",
@@ -228,9 +228,10 @@ fn first_moment_from(given: time.Timestamp) -> Moment {
 fn perform(options: Options) -> u8 {
   folder = options.site.path()
   exit: Exit = match options.command {
-    :run(collector, script, request) =>
-      commands.run(folder, collector, request.duration, script, request.booking, request.early)
-    :ask(collector, request) => commands.ask(folder, collector, request.duration)
+    :run(collector, script, RunOptions { duration, booking, early }) =>
+      commands.run(folder, Request { collector, duration, booking, may_be_early: early }, script)
+    :ask(collector, AskOptions { duration }) =>
+      commands.ask(folder, Request { collector, duration })
     :book(collector, wish) => {
       from = wish.from.map(given => first_moment_from(given))
       commands.book(folder, collector, wish.duration, wish.reason, from, wish.within)
