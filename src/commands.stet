@@ -30,6 +30,10 @@ pub data Request {
   may_be_early: Bool = false,
 }
 
+fn Request.slot_from(self, now: Moment) -> Slot {
+  Slot { collector: @collector, window: Window { from: now, until: now + @duration } }
+}
+
 // A request that can't be granted now, but may be later.
 pub data Refused { reasons: List<Text> }
 
@@ -53,12 +57,23 @@ fn read_facts(folder: Path, locked: Store, ahead: site.Schedule? = none) -> Fact
 
   map = site.read_map(folder)
   cuts = site.read_power_cuts(folder, map, ahead)
+  gather_facts(map, cuts, locked)
+}
+
+// Adds the ledger and the time to a map and a schedule. Finding out which scripts are running takes
+// a while, and a booked run that's in its slot can do without that.
+fn gather_facts(
+  take map: CoverageMap,
+  take cuts: PowerCuts,
+  locked: Store,
+  finds_scripts: Bool = true,
+) -> Facts {
   recorded = locked.load()
 
   // Otherwise, renaming a collector that's down would make it count as available.
   for name, _ in recorded.outages { map.expect_collector(name, "outages.json") }
 
-  running = running_scripts(recorded, locked)
+  running = if finds_scripts { running_scripts(recorded, locked) } else { Set<Text>() }
   Facts { map, cuts, ledger: recorded, running, now: Clock.now() }
 }
 
@@ -81,6 +96,35 @@ fn expect_known_bookings(facts: Facts) {
   }
 }
 
+// Which right a request has to its time.
+type Basis = unbooked | early(booking: Int) | in_slot(booking: Int, booked: Window)
+
+// Fails unless the collector can be spared from now, by the rule for that kind of request.
+fn judge(take facts: Facts, request: Request) -> Basis {
+  slot = request.slot_from(facts.now)
+  number = request.booking else {
+    expect_known_bookings(facts)
+    expect_acceptable(facts, slot)
+    return :unbooked
+  }
+
+  // Before its slot, a booked run has no more right to the time than an unbooked one, except that
+  // its own booking isn't in its way.
+  booked = booked_window(facts.ledger, number, request.collector)
+  if request.may_be_early and facts.now < booked.from {
+    // That wouldn't end a booked run, so this one goes on waiting.
+    expect_known_bookings(facts) catch e { fail Refused { reasons: ["{e}"] } }
+    expect_acceptable(facts.without_booking(number), slot)
+    return :early(number)
+  }
+
+  // In its slot, it's judged without regard to any bookings.
+  var down = facts.ledger.down()
+  down.add(request.collector)
+  expect_coverage(facts, down, request.collector, slot.window)
+  :in_slot(number, booked)
+}
+
 fn expect_acceptable(facts: Facts, slot: Slot) {
   claim if succeeds { slots.is_acceptable(facts, slot) }
   claim if fails { not slots.is_acceptable(facts, slot) }
@@ -91,14 +135,6 @@ fn expect_acceptable(facts: Facts, slot: Slot) {
   fail Refused {
     reasons: obstacles.map(obstacle => report.describe_obstacle(obstacle, slot, facts)),
   }
-}
-
-// Before its slot, a booked run has no more right to the time than an unbooked one, except that its
-// own booking isn't in its way.
-fn expect_room_for_early_start(take facts: Facts, slot: Slot, number: Int) {
-  // That wouldn't end a booked run, so this one goes on waiting.
-  expect_known_bookings(facts) catch e { fail Refused { reasons: ["{e}"] } }
-  expect_acceptable(facts.without_booking(number), slot)
 }
 
 // Fails unless the collector's substations keep enough coverage, with these collectors down.
@@ -150,8 +186,7 @@ pub fn init(folder: Path) -> Exit {
 // to them.
 data Approval { locked: read Store, turn: Turn, recorded: Ledger, is_early: Bool, window: Window }
 
-// Decides a request, and fails unless it can be granted. A booked one uses up its booking, and in
-// its slot it's judged without regard to any others.
+// Decides a request, and fails unless it can be granted.
 fn approve(
   folder: Path,
   locked: Store,
@@ -196,40 +231,24 @@ fn approve(
   }
 
   facts = read_facts(folder, locked, ahead)
-  Request { collector, duration, booking, may_be_early } = request
-  facts.map.expect_collector(collector, "the command")
-  turn = take_turn(locked, collector)
-  window = Window { from: facts.now, until: facts.now + duration }
+  facts.map.expect_collector(request.collector, "the command")
+  turn = take_turn(locked, request.collector)
+  window = request.slot_from(facts.now).window
   var recorded = copy facts.ledger
-  var down = recorded.down()
-  down.add(collector)
-  var is_early = false
-  if booking is some(number) {
-    booked = booked_window(facts.ledger, number, collector)
-    is_early = may_be_early and window.from < booked.from
-    if is_early {
-      spec rest = facts.without_booking(number)
-      expect_room_for_early_start(facts, Slot { collector, window }, number)
-
-      // That includes the coverage rule.
-      proof slots.safe_slot_has_coverage(rest, Slot { collector, window }, down, window)
-    } else {
-      expect_coverage(facts, down, collector, window)
+  basis = judge(facts, request)
+  match basis {
+    :unbooked => {}
+    :early(number) => recorded.end_booking(number)
+    :in_slot(number, booked) => {
       if window.from < booked.from or booked.until < window.until {
         fail Refused { reasons: [report.describe_misfit(number, booked)] }
       }
+
+      recorded.end_booking(number)
     }
-
-    recorded.end_booking(number)
-  } else {
-    expect_known_bookings(facts)
-    expect_acceptable(facts, Slot { collector, window })
-
-    // That includes the coverage rule.
-    proof slots.safe_slot_has_coverage(facts, Slot { collector, window }, down, window)
   }
 
-  Approval { locked, turn, recorded, is_early, window }
+  Approval { locked, turn, recorded, is_early: basis is :early(_), window }
 }
 
 spec fn is_slot(slot: Slot, collector: Str, start: Moment, duration: Duration) -> Bool {
@@ -396,31 +415,35 @@ fn grant_booked(folder: Path, request: Request, script: [Text]) -> Grant {
   }
 
   last_start = slot.until - request.duration
-  var reasons = List<Text>(), left_running = List<Int>(), recent: site.RecentCuts? = none
+  var lookout = Lookout {}, has_tried_in_slot = false, reasons = List<Text>()
   loop {
     invariant Store.save never called
 
     now = Clock.now()
     if now > last_start { break }
-    if now >= slot.from or request.may_be_early {
+    is_in_slot = now >= slot.from
+    if is_in_slot or request.may_be_early {
       programs.expect_runnable(script)  // It may have gone during the wait.
       {
         // The first try in its slot usually succeeds, so it isn't judged twice.
-        is_first_try = now >= slot.from and reasons.is_empty()
-        if is_first_try
-            or look_for_obstacle(folder, request.collector, request.duration, number, edit recent) {
-          look_at_turn(folder, request.collector, edit left_running)
+        if is_in_slot and not has_tried_in_slot {
+          lookout.refuse_if_busy(folder, request.collector)
+        } else {
+          lookout.refuse_if_hindered(folder, request, is_in_slot)
         }
 
         return grant(folder, request, script[0])
       } catch Refused(refused) {
         // What kept it from starting early may have no bearing on its slot.
-        if now >= slot.from { reasons = refused.reasons }
+        if is_in_slot {
+          has_tried_in_slot = true
+          reasons = refused.reasons
+        }
       }
     }
 
     // It wakes on time for the slot's start, and just after its last chance.
-    next = if now < slot.from { slot.from } else { last_start + 1ms }
+    next = if is_in_slot { last_start + 1ms } else { slot.from }
     if tasks.sleep((next - Clock.now()).clamp(0s, retry_interval)) is not :woke {
       fail error.other("the wait for booking {number} was interrupted")
     }
@@ -433,47 +456,29 @@ fn grant_booked(folder: Path, request: Request, script: [Text]) -> Grant {
   fail Refused { reasons }
 }
 
-// Many runs that kept asking `grant` would keep the site locked. So these two look first, and do
-// their slow work without the lock, which means that they can only refuse.
-//
-// This one returns false if a file is at fault, or halfway through a change. `grant` will say
-// which.
-fn look_for_obstacle(
-  folder: Path,
-  collector: Str,
-  duration: Duration,
-  number: Int,
-  edit recent: site.RecentCuts?,
-) -> Bool {
-  map = site.read_map(folder) catch _ { return false }
-  cuts = site.recent_power_cuts(folder, map, edit recent) catch _ { return false }
-  if not map.collectors.has(collector) { return false }
+// Many runs that kept asking `grant` would keep the site locked. So each looks first, and does the
+// slow work without the lock, which means that a look can only refuse. This is what it keeps from
+// one look to the next.
+type Lookout { recent: site.RecentCuts? = none, left_running: List<Int> = [] }
+
+// It doesn't refuse if a file is at fault, or halfway through a change. `grant` will say which.
+fn Lookout.refuse_if_hindered(edit self, folder: Path, request: Request, is_in_slot: Bool) {
+  map = site.read_map(folder) catch _ { return }
+  cuts = site.recent_power_cuts(folder, map, edit @recent) catch _ { return }
+  if not map.collectors.has(request.collector) { return }
 
   locked = store.lock(folder)
-  recorded = locked.load()
-  if not recorded.outages.all((name, _) => map.collectors.has(name)) { return false }
-
-  // Only an early start depends on which scripts are running, which takes a while to find out.
-  now = Clock.now()
-  is_early = now < booked_window(recorded, number, collector).from
-  running = if is_early { running_scripts(recorded, locked) } else { Set<Text>() }
-  _ = take locked
-
-  facts = Facts { map, cuts, ledger: recorded, running, now }
-  window = Window { from: now, until: now + duration }
-  if is_early {
-    expect_room_for_early_start(facts, Slot { collector, window }, number)
-  } else {
-    var down = facts.ledger.down()
-    down.add(collector)
-    expect_coverage(facts, down, collector, window)
+  facts = gather_facts(map, cuts, locked, finds_scripts: not is_in_slot) catch error.Error(_) {
+    return
   }
 
-  true
+  _ = take locked
+  _ = judge(facts, request)
+  @refuse_if_busy(folder, request.collector)
 }
 
-fn look_at_turn(folder: Path, collector: Str, edit left_running: List<Int>) {
-  store.lock(folder).look_at_turn(collector, edit left_running) catch Busy(busy) {
+fn Lookout.refuse_if_busy(edit self, folder: Path, collector: Str) {
+  store.lock(folder).look_at_turn(collector, edit @left_running) catch Busy(busy) {
     fail refusal(collector, busy)
   }
 }
@@ -718,19 +723,19 @@ spec fn has_recorded(collector: Str) -> Bool {
 
 fn record(folder: Path, collector: Str, take cause: Cause) {
   locked = store.lock(folder)
-  var outages = locked.load()
+  var recorded = locked.load()
 
   // Any other cause is only recorded once the script has ended.
-  due = if cause is :reported(_) { outages.outages.get(collector)?.granted_until() } else { none }
-  outages.record(collector, cause, Clock.now(), due)
-  locked.save(outages)
+  due = if cause is :reported(_) { recorded.outages.get(collector)?.granted_until() } else { none }
+  recorded.record(collector, cause, Clock.now(), due)
+  locked.save(recorded)
 }
 
 fn restore(folder: Path, collector: Str, checked: Int?) -> Bool {
   locked = store.lock(folder)
-  var outages = locked.load()
-  if not outages.restore(collector, checked) { return false }
-  locked.save(outages)
+  var recorded = locked.load()
+  if not recorded.restore(collector, checked) { return false }
+  locked.save(recorded)
   true
 }
 
