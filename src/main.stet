@@ -6,10 +6,13 @@ import error
 import exec
 import io
 import time
-import ./commands { Exit, Request }
+import ./commands
+import ./grants
 import ./ledger
+import ./outcomes { Exit, Refused }
 import ./programs
 import ./report { tell }
+import ./requests { Request }
 import ./site
 import ./store { Store, Tie }
 import ./trackers { Pid, Tracker }
@@ -20,7 +23,7 @@ claim before programs.run_script(script, turn, start_by) {
     and options.command is :run(collector, words, given)
     and words == script
     and collector == turn.collector
-    and any commands.grant(folder, request, _) returned grant {
+    and any grants.grant(folder, request, _) returned grant {
       folder == options.site.path()
         and request.collector == collector
         and request.duration == given.duration
@@ -254,7 +257,7 @@ fn main() -> u8 {
   options = cli.read<Options>("safe-offline", reject_repeats: true) catch e { return cli.report(e) }
   perform(options) catch e {
     exit: Exit = match e {
-      commands.Refused(refused) => {
+      Refused(refused) => {
         for reason in refused.reasons { tell("refused: {reason}") }
         :refused
       }
