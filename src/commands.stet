@@ -4,8 +4,10 @@
 import error
 import ./coverage { Window }
 import ./grants { Grant, approve, grant, take_turn }
-import ./ledger { Booking, Cause, Slot }
+import ./health { check_health, has_recorded, record, record_dead_script }
+import ./ledger { Booking, Slot }
 import ./outcomes { Exit, Refused, refusal }
+import ./overview
 import ./programs
 import ./report { tell }
 import ./requests { Request, expect_acceptable, no_booking }
@@ -176,19 +178,7 @@ pub fn check(folder: Path, collector: Str) -> Exit {
   site.read_map(folder).expect_collector(collector, "the command")
   locked = store.lock(folder)
   turn = take_turn(locked, collector)
-
-  // A script that's still on record has died. Unless that's saved, this turn would look like its.
-  var recorded = locked.load()
-  if recorded.outages.get(collector) is some(outage) and outage.granted_until() is not none {
-    cause: Cause = match outage.cause {
-      :maintenance(script, _) => :script_failed(script, report.died)
-      else => outage.cause
-    }
-
-    recorded.record(collector, cause, Clock.now())
-    locked.save(recorded)
-  }
-
+  record_dead_script(locked, collector)
   _ = take locked
   renew_ties(folder, turn)
   check_health(folder, turn)
@@ -223,132 +213,10 @@ pub fn witness(folder: Path, tie: Tie) -> Exit {
   :ok
 }
 
-// Runs the collector's check, and records what it found.
-fn check_health(folder: Path, turn: Turn) -> Exit {
-  claim before store.lock(locking) { locking == folder }
-
-  // An outage only ends if it's the very one that was there before the check began.
-  claim before programs.run_check { Store.load returned _ }
-  claim before Store.save(_, saved) {
-    saved.outages.has(turn.collector)
-      or every Store.load returned first {
-        every Store.load returned second {
-          first.revision(turn.collector) == second.revision(turn.collector)
-        }
-      }
-  }
-
-  // The exit code says what was saved, and a failed check is always recorded.
-  claim if succeeds and result is :ok {
-    programs.run_check returned :succeeded
-      and last Store.save(_, saved) returned _
-      and not saved.outages.has(turn.collector)
-  }
-
-  claim if succeeds {
-    programs.run_check returned :succeeded
-      or (result is :check_failed and has_recorded(turn.collector))
-  }
-
-  name = turn.collector
-  map = site.read_map(folder)
-  map.expect_collector(name, "the command")
-  revision = store.lock(folder).load().revision(name)
-  has_terminal = trackers.has_terminal()
-
-  // The result is recorded at once, even if the terminal is slow to show the check's output.
-  (exit, verdict) = programs.relay_output(streams => {
-    context = programs.CheckContext { has_terminal, streams }
-    match programs.run_check(folder, turn, map.collectors[name], context) {
-      :succeeded => if has_broken_tie(folder, name) {
-        (Exit.check_failed, "stays down, since it may have been stopped along with a script")
-      } else if restore(folder, name, revision) {
-        (Exit.ok, "passed its check, and counts as available")
-      } else {
-        (Exit.check_failed, "stays down, since a fault was reported during its check")
-      }
-      :failed(how) => {
-        record(folder, name, :check_failed(how))
-        (Exit.check_failed, "counts as down, since its check {how}")
-      }
-    }
-  })
-
-  tell("{name} {verdict}")
-  exit
-}
-
-fn has_broken_tie(folder: Path, collector: Str) -> Bool {
-  store.lock(folder).broken_ties().any(tie => tie.collector == collector)
-}
-
-// The latest save has a new outage for this collector.
-spec fn has_recorded(collector: Str) -> Bool {
-  last Store.save(_, saved) returned _
-    and saved.outages.has(collector)
-    and last Store.load returned loaded
-    and saved.revision(collector) != loaded.revision(collector)
-}
-
-fn record(folder: Path, collector: Str, take cause: Cause) {
-  locked = store.lock(folder)
-  var recorded = locked.load()
-
-  // Any other cause is only recorded once the script has ended.
-  due = if cause is :reported(_) { recorded.outages.get(collector)?.granted_until() } else { none }
-  recorded.record(collector, cause, Clock.now(), due)
-  locked.save(recorded)
-}
-
-fn restore(folder: Path, collector: Str, checked: Int?) -> Bool {
-  locked = store.lock(folder)
-  var recorded = locked.load()
-  if not recorded.restore(collector, checked) { return false }
-  locked.save(recorded)
-  true
-}
-
 pub fn status(folder: Path, ahead: Duration) -> Exit {
   // It saves nothing. All that it may make is the empty folders that are locks.
   claim never uses files except [files.read, store.lock, Store.is_taken, Store.broken_ties]
 
-  for line in status_lines(folder, ahead) { report.print(line) }
+  for line in overview.status_lines(folder, ahead) { report.print(line) }
   :ok
-}
-
-fn status_lines(folder: Path, ahead: Duration) -> List<Text> {
-  locked = store.lock(folder)
-  facts = read_facts(folder, locked)
-  expect_known_bookings(facts)
-  var lines = List<Text>()
-  for name, outage in facts.ledger.outages {
-    lines.push(report.describe_outage(name, outage, locked.is_taken(name), facts.now))
-  }
-
-  if lines.is_empty() { lines.push("No collector is recorded as down.") }
-  _ = take locked  // A long forecast mustn't hold up requests.
-
-  var bookings = facts.ledger.bookings.entry_list()
-  bookings.retain(entry => entry.value.is_current(facts.now))
-  bookings.sort_by(entry => (entry.value.slot.window.from, entry.key))
-  for entry in bookings { lines.push(report.describe_booking(entry.key, entry.value)) }
-
-  down = facts.ledger.down()
-  window = Window { from: facts.now, until: facts.now + ahead }
-  for name, substation in facts.map.substations {
-    at = substation.first_shortage(down, facts.cuts, window) else continue
-    shortage = coverage.Shortage { substation: name, at }
-    lines.push("Warning: {report.describe_shortage(shortage, substation, none, down, facts.cuts)}")
-  }
-
-  for entry in bookings {
-    slot = entry.value.slot
-    problems = facts.shortages(slot, slot)
-      .map(shortage => { report.describe_slot_shortage(shortage, slot, none, facts) })
-
-    if problems.is_empty() { continue }
-    lines.push("Warning: booking {entry.key} is no longer safe: {problems.join("; ")}")
-  }
-
-  lines
 }
