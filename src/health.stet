@@ -5,7 +5,6 @@ import ./programs
 import ./report { tell }
 import ./site
 import ./store { Store, Turn }
-import ./trackers
 
 // Runs the collector's check, and records what it found.
 pub fn check_health(folder: Path, turn: Turn) -> Exit {
@@ -38,7 +37,7 @@ pub fn check_health(folder: Path, turn: Turn) -> Exit {
   map = site.read_map(folder)
   map.expect_collector(name, "the command")
   revision = store.lock(folder).load().revision(name)
-  has_terminal = trackers.has_terminal()
+  has_terminal = programs.has_terminal()
 
   // The result is recorded at once, even if the terminal is slow to show the check's output.
   (exit, verdict) = programs.relay_output(streams => {

@@ -10,12 +10,13 @@ import ./commands
 import ./grants
 import ./ledger
 import ./outcomes { Exit, Refused }
+import ./processes { Pid }
 import ./programs
 import ./report { tell }
 import ./requests { Request }
 import ./site
 import ./store { Store, Tie }
-import ./trackers { Pid, Tracker }
+import ./trackers { Tracker }
 
 // A script only starts once the outage that its command line asks for has been granted and saved.
 claim before programs.run_script(script, turn, start_by) {

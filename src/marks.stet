@@ -7,6 +7,7 @@ import error
 import exec
 import io
 import unix
+import ./processes { field }
 
 // This process's limit on file size. If a script started it, the `soft` one is that script's mark.
 pub fn inherited() -> exec.ResourceLimit {
@@ -83,10 +84,11 @@ fn examine(pid: Int, marks: [Text], locked: Int?) -> Finding {
     is_zombie = field(status, "State:") == "Z" and field(status, "Threads:") == "1"
     if is_zombie { :ended } else { :left_running }
   } catch e {
-    // It's another user's, whose locks are private. With hidepid, so are its limits.
-    if e.reason is :denied { return :unrelated }
-    if io.exists("/proc/{pid}") { fail e }
-    :ended
+    match processes.why_unreadable(pid, e) {
+      // It's another user's, whose locks are private. With hidepid, so are its limits.
+      :private => :unrelated
+      :gone => :ended
+    }
   }
 }
 
@@ -99,14 +101,4 @@ fn has_lock(pid: Int, inode: Int) -> Bool {
 
     details.split('\n').any(line => line.starts_with("lock:") and line.contains(":{inode} "))
   })
-}
-
-// Returns the first word after this label, in one of the files of /proc.
-fn field(contents: [u8], label: Str) -> Text? {
-  for line in contents.split('\n') {
-    rest = line.strip_prefix(label) else continue
-    return (try rest.words().first()).utf8_lossy()
-  }
-
-  none
 }

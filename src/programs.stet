@@ -10,6 +10,7 @@ import sockets
 import tasks
 import unix
 import ./marks
+import ./processes
 import ./report { tell }
 import ./site { Collector }
 import ./store { Tie, Turn }
@@ -145,6 +146,11 @@ pub fn run_check(folder: Path, turn: Turn, collector: Collector, context: CheckC
 }
 
 pub data CheckContext { has_terminal: Bool, streams: Streams }
+
+// Whether this process has a controlling terminal, which a check would inherit.
+pub fn has_terminal() -> Bool {
+  processes.look_up(Process.pid()) is some(own) and own.terminal != 0
+}
 
 // A `:tree` can't have a session of its own, so it takes another process to keep a check from
 // /dev/tty. That's this program's `detach` command, which calls `run_detached`.

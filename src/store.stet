@@ -5,6 +5,7 @@ import io
 import json
 import ./ledger { Cause, Ledger }
 import ./marks
+import ./processes { Pid }
 import ./trackers { Tracker }
 
 // Holds the site's lock until it's dropped. It's the only way to reach the ledger, so nobody else
@@ -153,7 +154,7 @@ fn parse_tie(name: Str) -> Tie? {
   Tie {
     collector,
     tracker: Tracker {
-      pid: try trackers.Pid.of(try pid.to_int()),
+      pid: try Pid.of(try pid.to_int()),
       start_time: try start_time.to_int(),
       wrapper: try wrapper.to_int(),
     },
