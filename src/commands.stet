@@ -2,6 +2,7 @@
 //
 // Printing may block, so nothing is printed while the site is locked.
 import error
+import ./booking_numbers
 import ./coverage { Window }
 import ./grants { Grant, approve, grant, take_turn }
 import ./health { check_health, has_recorded, record, record_dead_script }
@@ -128,7 +129,7 @@ pub fn book(
   expect_acceptable(facts, slot)
   var recorded = take facts.ledger
   number = recorded.book(Booking { slot, reason }, facts.now)
-  locked.record_number(number)
+  booking_numbers.record(locked, number)
   locked.save(recorded)
   _ = take locked
   report.print("{number} {report.format_time(start)} {report.format_time(slot.window.until)}")

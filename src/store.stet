@@ -3,14 +3,16 @@ import error
 import file_details
 import io
 import json
+import ./booking_numbers
 import ./ledger { Cause, Ledger }
+import ./locks { lock_path, make_and_try_lock, try_lock }
 import ./marks
 import ./processes { Pid }
 import ./trackers { Tracker }
 
 // Holds the site's lock until it's dropped. It's the only way to reach the ledger, so nobody else
 // can change that between a load and a save. Don't keep one while another program runs.
-pub type Store { folder: Path, lock: io.Lock }
+pub type Store { pub readonly folder: Path, lock: io.Lock }
 
 // Both came from one call of `lock`, so the site hasn't been unlocked in between.
 pub spec fn Store.is_same_hold(self, other: Store) -> Bool {
@@ -20,9 +22,6 @@ pub spec fn Store.is_same_hold(self, other: Store) -> Bool {
 pub spec fn Store.is_for(self, site: Path) -> Bool { @folder == state_path(site) }
 
 fn state_path(site: Path) -> Path { "{site}/state" }
-
-// With the slash, `io.lock` fails if the folder is missing, and doesn't make a file in its place.
-fn lock_path(folder: Path) -> Path { "{folder}/" }
 
 // The lock is on the folder, which any user who may read it can take.
 pub fn lock(site: Path) -> Store {
@@ -48,7 +47,7 @@ pub fn create(site: Path, collectors: [Text]) -> Ledger {
   store = lock(site)
   if store.has_ledger() { fail error.other("{store.ledger_path()} already exists") }
 
-  var ledger = Ledger.new(store.last_number())
+  var ledger = Ledger.new(booking_numbers.highest(store))
   if not io.list_names(store.folder).is_empty() {
     now = Clock.now()
     for name in collectors {
@@ -58,18 +57,6 @@ pub fn create(site: Path, collectors: [Text]) -> Ledger {
 
   store.save(ledger)
   ledger
-}
-
-// Each booking's number has an empty folder here, so that it isn't used again if the ledger is
-// lost.
-fn Store.numbers_folder(self) -> Path { "{@folder}/booking-numbers" }
-
-// Call this before the booking is saved.
-pub fn Store.record_number(self, number: Int) { io.make_folders("{@numbers_folder()}/{number}") }
-
-fn Store.last_number(self) -> Int {
-  names = io.list_names(@numbers_folder()) catch io.Error { reason: :missing, .. } { return 0 }
-  names.filter_map(name => name.to_int()).max() else 0
 }
 
 fn Store.ledger_path(self) -> Path { "{@folder}/outages.json" }
@@ -167,12 +154,12 @@ pub fn Store.broken_ties(self) -> List<Tie> {
   names = io.list_names(@ties_folder()) catch io.Error { reason: :missing, .. } { return [] }
   names
     .filter_map(name => parse_tie(name))
-    .filter(tie => is_unlocked(@tie_folder(tie)) or tie.tracker.has_lost_wrapper())
+    .filter(tie => try_lock(@tie_folder(tie)) is not none or tie.tracker.has_lost_wrapper())
 }
 
 // Returns the lock to give a witness, or none if this tie has one already.
 pub fn Store.tie(self, tie: Tie) -> io.File? {
-  if try_lock(@tie_folder(tie)) is none { return none }
+  if make_and_try_lock(@tie_folder(tie)) is none { return none }
   held = io.open(@tie_folder(tie))
   held.lock(wait: 0s, shared: true)
   held
@@ -230,9 +217,9 @@ pub fn Store.take_turn(self, collector: Str) -> Turn {
       }
   }
 
-  held = try_lock(@turn_folder(collector)) else fail Busy.taken
+  held = make_and_try_lock(@turn_folder(collector)) else fail Busy.taken
   script_folder = @script_folder(collector)
-  is_free = try_lock(script_folder) is not none
+  is_free = make_and_try_lock(script_folder) is not none
   script_lock = io.open(script_folder)
   locked = if is_free { none } else { some(file_details.metadata_of(script_lock).inode) }
   pids = marks.find_processes(io.list_names(script_folder), locked)
@@ -263,7 +250,7 @@ pub fn Store.look_at_turn(take self, collector: Str, edit found: List<Int>) {
   if @is_taken(collector) { fail Busy.taken }
   _ = @settled_ties(collector)
   script_folder = @script_folder(collector)
-  is_free = try_lock(script_folder) is not none
+  is_free = make_and_try_lock(script_folder) is not none
   locked = if is_free { none } else { some(file_details.metadata_of(io.open(script_folder)).inode) }
   sought = io.list_names(script_folder)
   _ = take self
@@ -275,7 +262,7 @@ pub fn Store.look_at_turn(take self, collector: Str, edit found: List<Int>) {
 pub fn Store.is_taken(self, collector: Str) -> Bool {
   claim never uses files except [io.exists, io.make_folders, io.lock]
 
-  try_lock(@turn_folder(collector)) is none
+  make_and_try_lock(@turn_folder(collector)) is none
 }
 
 // Call this before the script starts. It needs no sync, since no process survives a power failure.
@@ -311,16 +298,4 @@ pub fn Store.release(self, collector: Str, daemons: [Int]) {
     io.remove_tree(@script_folder(collector), durable: false)
     return
   }
-}
-
-fn is_unlocked(folder: Path) -> Bool {
-  _held = io.lock(lock_path(folder), wait: 0s) catch io.Error { reason: :busy, .. } { return false }
-  true
-}
-
-// Locks are folders, since a user who may only read one can lock it, whichever team made it.
-fn try_lock(folder: Path) -> io.Lock? {
-  // Making one syncs the disk, even if it's there already.
-  if not io.exists(folder) { io.make_folders(folder) }
-  io.lock(lock_path(folder), wait: 0s) catch io.Error { reason: :busy, .. } { none }
 }
