@@ -4,7 +4,7 @@
 import error
 import ./booking_numbers
 import ./coverage { Window }
-import ./grants { Grant, approve, grant, take_turn }
+import ./grants { Grant, approve, grant, take_turn_or_refuse }
 import ./health { check_health, has_recorded, record, record_dead_script }
 import ./ledger { Booking, Slot }
 import ./outcomes { Exit, Refused, refusal }
@@ -15,9 +15,10 @@ import ./requests { Request, expect_acceptable, no_booking }
 import ./search
 import ./site
 import ./slots
-import ./store { Busy, Store, Tie, Turn }
+import ./store { Store, Tie }
 import ./survey { expect_known_bookings, read_facts }
 import ./trackers
+import ./turns { Busy, Turn }
 import ./waiting { grant_booked }
 
 pub fn init(folder: Path) -> Exit {
@@ -42,8 +43,8 @@ pub fn ask(folder: Path, request: Request) -> Exit {
   claim never uses files except [
     files.read,
     store.lock,
-    Store.take_turn,
-    Store.is_taken,
+    turns.take_turn,
+    turns.is_taken,
     Store.broken_ties,
   ]
 
@@ -170,7 +171,10 @@ pub fn mark_down(folder: Path, collector: Str, reason: Str) -> Exit {
 // Lets a collector be checked, although its script has left these processes running.
 pub fn release(folder: Path, collector: Str, daemons: [Int]) -> Exit {
   site.read_map(folder).expect_collector(collector, "the command")
-  store.lock(folder).release(collector, daemons) catch Busy(busy) { fail refusal(collector, busy) }
+  turns.release(store.lock(folder), collector, daemons) catch Busy(busy) {
+    fail refusal(collector, busy)
+  }
+
   tell("{collector} can be checked now")
   :ok
 }
@@ -178,7 +182,7 @@ pub fn release(folder: Path, collector: Str, daemons: [Int]) -> Exit {
 pub fn check(folder: Path, collector: Str) -> Exit {
   site.read_map(folder).expect_collector(collector, "the command")
   locked = store.lock(folder)
-  turn = take_turn(locked, collector)
+  turn = take_turn_or_refuse(locked, collector)
   record_dead_script(locked, collector)
   _ = take locked
   renew_ties(folder, turn)
@@ -216,7 +220,7 @@ pub fn witness(folder: Path, tie: Tie) -> Exit {
 
 pub fn status(folder: Path, ahead: Duration) -> Exit {
   // It saves nothing. All that it may make is the empty folders that are locks.
-  claim never uses files except [files.read, store.lock, Store.is_taken, Store.broken_ties]
+  claim never uses files except [files.read, store.lock, turns.is_taken, Store.broken_ties]
 
   for line in overview.status_lines(folder, ahead) { report.print(line) }
   :ok

@@ -6,8 +6,9 @@ import ./report
 import ./requests { Request, booked_window, expect_acceptable, judge }
 import ./site
 import ./slots
-import ./store { Busy, Store, Turn }
+import ./store { Store }
 import ./survey { expect_known_bookings, read_facts }
+import ./turns { Busy, Turn }
 
 // A request that can be granted, with the collector's turn, and the ledger without the booking that
 // it uses. It borrows the lock, so it can't keep the turn from other requests once the site is open
@@ -52,7 +53,7 @@ pub fn approve(
   // There's no other reason to refuse it.
   claim if fails Refused(_) {
     requests.expect_coverage failed Refused(_)
-      or Store.take_turn failed Busy(_)
+      or turns.take_turn failed Busy(_)
       or expect_acceptable failed Refused(_)
       or (request.booking is not none
         and last booked_window returned booked
@@ -66,7 +67,7 @@ pub fn approve(
 
   facts = read_facts(folder, locked, ahead)
   facts.map.expect_collector(request.collector, "the command")
-  turn = take_turn(locked, request.collector)
+  turn = take_turn_or_refuse(locked, request.collector)
   window = request.slot_from(facts.now).window
   var recorded = copy facts.ledger
   basis = judge(facts, request)
@@ -91,8 +92,8 @@ spec fn is_slot(slot: Slot, collector: Str, start: Moment, duration: Duration) -
     and slot.window.until == start + duration
 }
 
-pub fn take_turn(locked: Store, collector: Str) -> Turn {
-  locked.take_turn(collector) catch Busy(busy) { fail refusal(collector, busy) }
+pub fn take_turn_or_refuse(locked: Store, collector: Str) -> Turn {
+  turns.take_turn(locked, collector) catch Busy(busy) { fail refusal(collector, busy) }
 }
 
 // A script starts this soon after its grant, or never.

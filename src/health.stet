@@ -4,7 +4,8 @@ import ./outcomes { Exit }
 import ./programs
 import ./report { tell }
 import ./site
-import ./store { Store, Turn }
+import ./store { Store }
+import ./turns { Turn }
 
 // Runs the collector's check, and records what it found.
 pub fn check_health(folder: Path, turn: Turn) -> Exit {

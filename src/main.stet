@@ -17,6 +17,7 @@ import ./requests { Request }
 import ./site
 import ./store { Store, Tie }
 import ./trackers { Tracker }
+import ./turns
 
 // A script only starts once the outage that its command line asks for has been granted and saved.
 claim before programs.run_script(script, turn, start_by) {
@@ -41,7 +42,7 @@ claim before programs.run_check(folder, turn, entry) {
     and map.collectors.get(turn.collector) == entry
 }
 
-// A run's own check waits for its script to succeed. Other runs are kept off by `Store.take_turn`.
+// A run's own check waits for its script to succeed. Other runs are kept off by `turns.take_turn`.
 claim before programs.run_check {
   programs.run_script never called or last programs.run_script returned :succeeded
 }
@@ -49,8 +50,8 @@ claim before programs.run_check {
 claim before programs.run_check(_, turn, _) { was_taken(turn) }
 claim before programs.run_script(_, turn, _) { was_taken(turn) }
 
-spec fn was_taken(turn: store.Turn) -> Bool {
-  any Store.take_turn(_, collector) returned _ { collector == turn.collector }
+spec fn was_taken(turn: turns.Turn) -> Bool {
+  any turns.take_turn(_, collector) returned _ { collector == turn.collector }
 }
 
 claim never uses io.remove_tree except [programs.run_script, commands.release]
@@ -155,7 +156,7 @@ claim never uses files except [
 ]
 
 claim before io.remove_tree(removed, _) {
-  last Store.script_folder returned folder and folder == removed
+  last turns.script_path returned folder and folder == removed
 }
 
 // Takes a collector offline only while every substation keeps enough coverage.

@@ -36,11 +36,14 @@ fn file_size_limit(limits: [u8]) -> Int? {
 // The site is locked during a search, so it can't go on forever.
 const max_rounds = 1000
 
-// Returns the running processes that have one of these marks, or a lock on the folder whose inode
-// is `locked`. Only root can see that another user's process has a lock.
-pub fn find_processes(marks: [Text], locked: Int?) -> List<Int> {
+// What a script's processes can be known by: any of these marks, or a lock on the folder that has
+// this inode. Only root can see that another user's process has a lock.
+pub data Traces { marks: List<Text>, locked_inode: Int? }
+
+// Returns the running processes that have any of these traces.
+pub fn find_processes(traces: Traces) -> List<Int> {
   var found = List<Int>(), seen = Set<Int>()
-  if marks.is_empty() and locked is none { return found }
+  if traces.marks.is_empty() and traces.locked_inode is none { return found }
 
   for _ in 0..max_rounds {
     var may_have_missed = false
@@ -48,7 +51,7 @@ pub fn find_processes(marks: [Text], locked: Int?) -> List<Int> {
       pid = name.to_int() else continue
       if seen.has(pid) { continue }
       seen.add(pid)
-      match examine(pid, marks, locked) {
+      match examine(pid, traces) {
         :left_running => found.push(pid)
         :unrelated => {}
         // It may have started another process since the list was made.
@@ -66,17 +69,18 @@ pub fn find_processes(marks: [Text], locked: Int?) -> List<Int> {
 
 // Returns those of the processes that were found before that are still running. If there are none,
 // it searches again.
-pub fn find_again(found: [Int], marks: [Text], locked: Int?) -> List<Int> {
-  left = found.filter(pid => examine(pid, marks, locked) is :left_running)
-  if left.is_empty() { find_processes(marks, locked) } else { left }
+pub fn find_again(found: [Int], traces: Traces) -> List<Int> {
+  left = found.filter(pid => examine(pid, traces) is :left_running)
+  if left.is_empty() { find_processes(traces) } else { left }
 }
 
 type Finding = left_running | unrelated | ended
 
-fn examine(pid: Int, marks: [Text], locked: Int?) -> Finding {
+fn examine(pid: Int, traces: Traces) -> Finding {
   {
     mark = field(io.read("/proc/{pid}/limits"), "Max file size") else return :ended
-    is_related = marks.has(mark) or (locked is some(inode) and has_lock(pid, inode))
+    is_related =
+      traces.marks.has(mark) or (traces.locked_inode is some(inode) and has_lock(pid, inode))
     if not is_related { return :unrelated }
 
     // A zombie keeps its limits. So does a process whose first thread has left others running.

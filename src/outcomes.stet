@@ -1,6 +1,6 @@
 // How a command can end.
 import ./report
-import ./store { Busy }
+import ./turns { Busy }
 
 pub table Exit  | code: u8 {
   ok            | 0

@@ -5,6 +5,7 @@ import ./report
 import ./slots { Facts }
 import ./store
 import ./survey { expect_known_bookings, read_facts }
+import ./turns
 
 pub fn status_lines(folder: Path, ahead: Duration) -> List<Text> {
   locked = store.lock(folder)
@@ -12,7 +13,7 @@ pub fn status_lines(folder: Path, ahead: Duration) -> List<Text> {
   expect_known_bookings(facts)
   var lines = List<Text>()
   for name, outage in facts.ledger.outages {
-    lines.push(report.describe_outage(name, outage, locked.is_taken(name), facts.now))
+    lines.push(report.describe_outage(name, outage, turns.is_taken(locked, name), facts.now))
   }
 
   if lines.is_empty() { lines.push("No collector is recorded as down.") }

@@ -13,8 +13,9 @@ import ./marks
 import ./processes
 import ./report { tell }
 import ./site { Collector }
-import ./store { Tie, Turn }
+import ./store { Tie }
 import ./trackers { Tracker }
+import ./turns { Turn }
 
 // How long an interrupted script has to clean up, between SIGTERM and SIGKILL.
 const grace = 10s

@@ -4,7 +4,7 @@ import printf
 import ./coverage { PowerCuts, Shortage, Substation, Window }
 import ./ledger { Booking, Outage, Slot }
 import ./slots { Facts, Obstacle }
-import ./store { Busy }
+import ./turns { Busy }
 
 // Messages go to standard error, since standard output belongs to the script.
 pub fn tell(message: Str) { io.print_error("safe-offline: {message}") }

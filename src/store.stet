@@ -1,12 +1,10 @@
 // The site's state folder, which all runs of this program share.
 import error
-import file_details
 import io
 import json
 import ./booking_numbers
 import ./ledger { Cause, Ledger }
 import ./locks { lock_path, make_and_try_lock, try_lock }
-import ./marks
 import ./processes { Pid }
 import ./trackers { Tracker }
 
@@ -166,136 +164,3 @@ pub fn Store.tie(self, tie: Tie) -> io.File? {
 }
 
 pub fn Store.untie(self, tie: Tie) { io.remove(@tie_folder(tie)) }
-
-// The sole right to work on one collector. The kernel ends it when its process does, so there are
-// no process IDs or expiry times to go stale.
-//
-// It has two locks. This process keeps `lock` for the whole turn. It shares `script_lock` with the
-// script's processes, which may outlive it. They may also close their copies, so that lock's folder
-// names the mark of each script that wasn't seen to succeed.
-pub type Turn {
-  pub readonly collector: Text,
-  lock: io.Lock,
-  pub readonly script_lock: io.File,
-  script_folder: Path,
-  state_folder: Path,
-  pub readonly broken_ties: List<Tie>,
-}
-
-// Why a collector's turn can't be taken: another command has it, or a script has left processes
-// without being seen to succeed. Another user's is only listed if it has the script's mark.
-// `tracked` means that the collector's processes may yet be stopped along with a script.
-pub type Busy = taken | left_running(pids: List<Int>) | tracked
-
-fn Store.turn_folder(self, collector: Str) -> Path { "{@folder}/{collector}.turn" }
-fn Store.script_folder(self, collector: Str) -> Path { "{@folder}/{collector}.script" }
-fn mark_path(script_folder: Path, mark: Int) -> Path { "{script_folder}/{mark}" }
-
-// A turn is only ever taken under the site's lock, so one that's taken just to look keeps nobody
-// out.
-pub fn Store.take_turn(self, collector: Str) -> Turn {
-  claim if succeeds { result.collector == collector }
-  claim never uses files except [files.read, io.make_folders, io.lock, io.open, io.File.lock]
-
-  // The turn keeps out other commands.
-  claim if succeeds {
-    any io.lock(path, _, is_shared) returned held {
-      path == lock_path(@turn_folder(collector)) and not is_shared and held.file == result.lock.file
-    }
-  }
-
-  // No process was found with an earlier script's lock, or with one of its marks.
-  claim if succeeds {
-    result.script_folder == @script_folder(collector)
-      and (any io.lock(path, _, is_shared) returned _ {
-        path == lock_path(result.script_folder) and not is_shared
-      })
-      and any io.list_names(listed) returned names {
-        listed == result.script_folder and any marks.find_processes(sought, _) returned pids {
-          sought == names and pids.is_empty()
-        }
-      }
-  }
-
-  held = make_and_try_lock(@turn_folder(collector)) else fail Busy.taken
-  script_folder = @script_folder(collector)
-  is_free = make_and_try_lock(script_folder) is not none
-  script_lock = io.open(script_folder)
-  locked = if is_free { none } else { some(file_details.metadata_of(script_lock).inode) }
-  pids = marks.find_processes(io.list_names(script_folder), locked)
-  if not is_free or not pids.is_empty() { fail Busy.left_running(pids) }
-
-  broken_ties = @settled_ties(collector)
-
-  // A shared lock is enough to fail the test above, and can be taken without write access.
-  script_lock.lock(wait: 0s, shared: true)
-  Turn { collector, lock: held, script_lock, script_folder, state_folder: @folder, broken_ties }
-}
-
-// Returns the collector's broken ties, or fails if it may still be being stopped, since one that
-// ignores SIGTERM would pass its check meanwhile. From below the tracker, it will be tied again.
-fn Store.settled_ties(self, collector: Str) -> List<Tie> {
-  ties = @broken_ties().filter(tie => tie.collector == collector)
-  for tie in ties {
-    is_above = trackers.around_self().any(tracker => tracker.pid == tie.tracker.pid)
-    if tie.tracker.is_running() and not is_above { fail Busy.tracked }
-  }
-
-  ties
-}
-
-// Fails if `take_turn` would, but unlocks the site before it looks through the processes. `found`
-// keeps those that it finds, to save a search the next time.
-pub fn Store.look_at_turn(take self, collector: Str, edit found: List<Int>) {
-  if @is_taken(collector) { fail Busy.taken }
-  _ = @settled_ties(collector)
-  script_folder = @script_folder(collector)
-  is_free = make_and_try_lock(script_folder) is not none
-  locked = if is_free { none } else { some(file_details.metadata_of(io.open(script_folder)).inode) }
-  sought = io.list_names(script_folder)
-  _ = take self
-  found = marks.find_again(found, sought, locked)
-  if not is_free or not found.is_empty() { fail Busy.left_running(found) }
-}
-
-// Whether another command has this collector's turn.
-pub fn Store.is_taken(self, collector: Str) -> Bool {
-  claim never uses files except [io.exists, io.make_folders, io.lock]
-
-  make_and_try_lock(@turn_folder(collector)) is none
-}
-
-// Call this before the script starts. It needs no sync, since no process survives a power failure.
-pub fn Turn.record_mark(self, mark: Int, inherited: Int) {
-  claim if succeeds {
-    any io.make_folders(path, _) returned _ { path == mark_path(@script_folder, mark) }
-  }
-
-  io.make_folders(mark_path(@script_folder, mark), durable: false)
-
-  // If other collectors' scripts started this wrapper, its script is part of their work. It won't
-  // have their lock or the mark that it inherited, so they have to know it by the new one.
-  for name in io.list_names(@state_folder) {
-    folder: Path = "{@state_folder}/{name}"
-    if name.ends_with(".script") and io.exists(mark_path(folder, inherited)) {
-      io.make_folders(mark_path(folder, mark), durable: false)
-    }
-  }
-}
-
-// Call this once the script has succeeded. A collector that it restarted has inherited its lock and
-// its mark, and would keep them forever.
-pub fn Turn.forget_script(self) { io.remove_tree(@script_folder, durable: false) }
-
-// Does what `forget_script` would have, had the script been seen to succeed. Only a person can tell
-// a daemon from unfinished work, so it fails unless all that was left running is named. It also
-// fails while a tracker is above any of that, since a tracker spares nothing.
-pub fn Store.release(self, collector: Str, daemons: [Int]) {
-  _turn = @take_turn(collector) catch Busy(busy) {
-    :left_running(pids) = busy else fail busy
-    if pids.is_empty() or not pids.all(pid => daemons.has(pid)) { fail busy }
-    if pids.any(pid => not trackers.around(pid).is_empty()) { fail Busy.tracked }
-    io.remove_tree(@script_folder(collector), durable: false)
-    return
-  }
-}

@@ -5,6 +5,7 @@ import ./ledger { Ledger }
 import ./site { CoverageMap }
 import ./slots { Facts }
 import ./store { Store }
+import ./turns
 
 pub fn read_facts(folder: Path, locked: Store, ahead: site.Schedule? = none) -> Facts {
   // Each fact is read afresh, during this call, which borrows the lock throughout.
@@ -49,7 +50,7 @@ pub fn gather_facts(
 fn running_scripts(recorded: Ledger, locked: Store) -> Set<Text> {
   var running = Set<Text>()
   for name, outage in recorded.outages {
-    if outage.granted_until() is not none and locked.is_taken(name) { running.add(name) }
+    if outage.granted_until() is not none and turns.is_taken(locked, name) { running.add(name) }
   }
 
   running

@@ -7,8 +7,9 @@ import ./programs
 import ./report
 import ./requests { Request, booked_window, judge, no_booking }
 import ./site
-import ./store { Busy, Store }
+import ./store { Store }
 import ./survey { gather_facts }
+import ./turns { Busy }
 
 // How often a waiting run looks again. It has to start within five seconds of becoming able to.
 const retry_interval = 2s
@@ -103,7 +104,7 @@ fn Lookout.refuse_if_hindered(edit self, folder: Path, request: Request, is_in_s
 }
 
 fn Lookout.refuse_if_busy(edit self, folder: Path, collector: Str) {
-  store.lock(folder).look_at_turn(collector, edit @left_running) catch Busy(busy) {
+  turns.expect_free(store.lock(folder), collector, edit @left_running) catch Busy(busy) {
     fail refusal(collector, busy)
   }
 }
