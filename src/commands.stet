@@ -15,10 +15,10 @@ import ./requests { Request, expect_acceptable, no_booking }
 import ./search
 import ./site
 import ./slots
-import ./store { Store, Tie }
+import ./store { Store }
 import ./survey { expect_known_bookings, read_facts }
-import ./trackers
-import ./turns { Busy, Turn }
+import ./ties
+import ./turns { Busy }
 import ./waiting { grant_booked }
 
 pub fn init(folder: Path) -> Exit {
@@ -45,7 +45,7 @@ pub fn ask(folder: Path, request: Request) -> Exit {
     store.lock,
     turns.take_turn,
     turns.is_taken,
-    Store.broken_ties,
+    ties.find_broken,
   ]
 
   locked = store.lock(folder)
@@ -70,7 +70,7 @@ pub fn run(folder: Path, request: Request, script: [Text]) -> Exit {
     grant_booked(folder, request, script)
   }
 
-  renew_ties(folder, turn)
+  ties.renew(folder, turn)
   early = if is_early { "starts early, and " } else { "" }
   tell("granted: {collector} {early}counts as down until it passes its check")
   :failed(how) = programs.run_script(script, turn, start_by) else return check_health(folder, turn)
@@ -185,42 +185,13 @@ pub fn check(folder: Path, collector: Str) -> Exit {
   turn = take_turn_or_refuse(locked, collector)
   record_dead_script(locked, collector)
   _ = take locked
-  renew_ties(folder, turn)
+  ties.renew(folder, turn)
   check_health(folder, turn)
-}
-
-// Call this before working on a collector. Its broken ties give way to a saved outage, and if it's
-// down, it's tied to each script that this command is inside.
-fn renew_ties(folder: Path, turn: Turn) {
-  around = trackers.around_self()
-  if around.is_empty() and turn.broken_ties.is_empty() { return }
-
-  locked = store.lock(folder)
-  recorded = locked.load()
-  if not recorded.outages.has(turn.collector) { return }
-  locked.save(recorded)
-  for tie in turn.broken_ties { locked.untie(tie) }
-
-  ties = around.map(tracker => Tie { collector: turn.collector, tracker })
-  locks = ties.map(tie => locked.tie(tie))
-  _ = take locked
-  for index, tie in ties {
-    if locks[index] is some(held) { programs.start_witness(folder, tie, held) }
-  }
-}
-
-// It inherits the tie's lock, and keeps it until it ends.
-pub fn witness(folder: Path, tie: Tie) -> Exit {
-  if not programs.outlives(tie.tracker) { return :script_failed }
-  locked = store.lock(folder)
-  if locked.broken_ties().has(tie) { fail error.other("only run and check may start a witness") }
-  locked.untie(tie)
-  :ok
 }
 
 pub fn status(folder: Path, ahead: Duration) -> Exit {
   // It saves nothing. All that it may make is the empty folders that are locks.
-  claim never uses files except [files.read, store.lock, turns.is_taken, Store.broken_ties]
+  claim never uses files except [files.read, store.lock, turns.is_taken, ties.find_broken]
 
   for line in overview.status_lines(folder, ahead) { report.print(line) }
   :ok

@@ -5,6 +5,7 @@ import ./programs
 import ./report { tell }
 import ./site
 import ./store { Store }
+import ./ties
 import ./turns { Turn }
 
 // Runs the collector's check, and records what it found.
@@ -63,7 +64,7 @@ pub fn check_health(folder: Path, turn: Turn) -> Exit {
 }
 
 fn has_broken_tie(folder: Path, collector: Str) -> Bool {
-  store.lock(folder).broken_ties().any(tie => tie.collector == collector)
+  not ties.find_broken_for(store.lock(folder), collector).is_empty()
 }
 
 // The latest save has a new outage for this collector.

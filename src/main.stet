@@ -10,12 +10,12 @@ import ./commands
 import ./grants
 import ./ledger
 import ./outcomes { Exit, Refused }
-import ./processes { Pid }
 import ./programs
 import ./report { tell }
 import ./requests { Request }
 import ./site
-import ./store { Store, Tie }
+import ./store { Store }
+import ./ties { Tie }
 import ./trackers { Tracker }
 import ./turns
 
@@ -60,7 +60,7 @@ claim never uses programs except [
   programs.expect_runnable,
   programs.run_script,
   programs.run_check,
-  programs.start_witness,
+  programs.start_copy,
   programs.outlives,
   programs.run_detached,
   Exec.standard_stream,
@@ -92,8 +92,8 @@ claim before Store.save(_, saved) {
 }
 
 // A tie is only removed if it isn't broken, or once its collector's outage has been saved.
-claim before Store.untie(untying, tie) {
-  (last Store.broken_ties(looking) returned broken
+claim before ties.untie(untying, tie) {
+  (last ties.find_broken(looking) returned broken
       and looking.is_same_hold(untying)
       and not broken.has(tie))
     or (last Store.save(saving, saved) returned _
@@ -150,7 +150,7 @@ claim never uses files except [
   io.File.lock,
   io.make_folders,
   io.remove_tree,
-  Store.untie,
+  ties.untie,
   exec.run,
   exec.start_detached,
 ]
@@ -175,8 +175,7 @@ type Command =
   | release(collector: Text, pids: Pids)  // say that a script left only these daemons
   | status(Forecast)  // list the outages and bookings, and warn of shortages
   | init  // start the record of outages, for a new site or after it was lost
-  // only for this program's own use
-  | witness(collector: Text, pid: Pid, start_time: Int, wrapper: Int)
+  | witness(collector: Text, Tracker)  // only for this program's own use
   | detach(check: Script)  // only for this program's own use
 
 data AskOptions {
@@ -247,8 +246,7 @@ fn perform(options: Options) -> u8 {
     :release(collector, pids) => commands.release(folder, collector, pids)
     :status(forecast) => commands.status(folder, forecast.ahead)
     :init => commands.init(folder)
-    :witness(collector, pid, start_time, wrapper) =>
-      commands.witness(folder, Tie { collector, tracker: Tracker { pid, start_time, wrapper } })
+    :witness(collector, tracker) => ties.witness(folder, Tie { collector, tracker })
     :detach(check) => return programs.run_detached(check)
   }
 

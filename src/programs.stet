@@ -13,7 +13,6 @@ import ./marks
 import ./processes
 import ./report { tell }
 import ./site { Collector }
-import ./store { Tie }
 import ./trackers { Tracker }
 import ./turns { Turn }
 
@@ -179,8 +178,9 @@ pub fn run_detached(words: [Text]) -> u8 {
   127
 }
 
-// Starts this program's `witness` command, which keeps the tie's lock and outlives this process.
-pub fn start_witness(folder: Path, tie: Tie, held: io.File) {
+// Starts a copy of this program, which keeps the lock and outlives this process. Returns true once
+// that has printed something, as it does in `outlives`, or false if it didn't start.
+pub fn start_copy(arguments: [Text], held: io.File) -> Bool {
   claim never uses programs except [exec.start_detached, Exec.from_file, Exec.stream]
 
   :ok(lock) = Exec.from_file(held.handle, 0) else fail error.other("can't pass on a lock")
@@ -194,22 +194,10 @@ pub fn start_witness(folder: Path, tie: Tie, held: io.File) {
     limits: [exec.ResourceLimit { ..inherited, soft: inherited.hard }],
   }
 
-  Tracker { pid, start_time, wrapper } = tie.tracker
-  words: List<Text> = [
-    exec.path_argument(folder),
-    "witness",
-    "--",
-    tie.collector,
-    "{pid}",
-    "{start_time}",
-    "{wrapper}",
-  ]
   var ready = List<u8>()
-  if not (exec.start_detached(exec.any_program("/proc/self/exe", words), options) is :started(child)
-      and Exec.stream(child, :output) is some(output)
-      and Net.read(output, edit ready, 1) is :ok(_)) {
-    fail error.other("can't start a process to watch over {tie.collector}")
-  }
+  exec.start_detached(exec.any_program("/proc/self/exe", arguments), options) is :started(child)
+    and Exec.stream(child, :output) is some(output)
+    and Net.read(output, edit ready, 1) is :ok(_)
 }
 
 // Returns true once the tracker has exited, or false as soon as it sends SIGTERM. A script may have

@@ -1,12 +1,11 @@
-// The site's state folder, which all runs of this program share.
+// The site's lock and its ledger, in the state folder that all runs of this program share.
 import error
 import io
 import json
 import ./booking_numbers
-import ./ledger { Cause, Ledger }
-import ./locks { lock_path, make_and_try_lock, try_lock }
-import ./processes { Pid }
-import ./trackers { Tracker }
+import ./ledger { Ledger }
+import ./locks { lock_path }
+import ./ties
 
 // Holds the site's lock until it's dropped. It's the only way to reach the ledger, so nobody else
 // can change that between a load and a save. Don't keep one while another program runs.
@@ -75,20 +74,18 @@ pub fn Store.load(self) -> Ledger {
       and result.follows(saved)
       and identical(result.bookings, saved.bookings)
       and (every name, outage in saved.outages { result.outages.get(name) == outage })
-      and last Store.broken_ties(looking) returned ties
+      and last ties.find_broken(looking) returned broken
       and looking.is_same_hold(self)
       and every name: Text {
         result.outages.has(name)
-          == (saved.outages.has(name) or any tie in ties { tie.collector == name })
+          == (saved.outages.has(name) or any tie in broken { tie.collector == name })
       }
   }
 
   var ledger = @read_ledger()
-  for tie in @broken_ties() {
+  for tie in ties.find_broken(self) {
     if ledger.outages.has(tie.collector) { continue }
-    made = io.stat(@tie_folder(tie)) else fail error.other("{@tie_folder(tie)} has gone")
-    cause = Cause.reported("it was restored inside a script that has been stopped")
-    ledger.record(tie.collector, cause, made.modified.moment())
+    ledger.record(tie.collector, :reported(ties.outage_reason), ties.made_at(self, tie))
   }
 
   ledger
@@ -119,48 +116,3 @@ pub fn Store.save(self, ledger: Ledger) {
 
   io.save(@ledger_path(), json.encode(ledger) + "\n")
 }
-
-// A collector that's worked on from inside another script may be killed if that script is stopped,
-// so it's *tied* to the script's tracker. A tie is a folder, which is kept locked by a *witness*: a
-// process below that tracker, which is killed along with the rest. If the witness outlives the
-// tracker, it removes the tie. So a tie that isn't locked is *broken*, and its collector may be
-// dead. So is one whose tracker has lost its wrapper, since the witness takes a moment to die.
-pub data Tie { collector: Text, tracker: Tracker }
-
-fn Store.ties_folder(self) -> Path { "{@folder}/ties" }
-
-fn Store.tie_folder(self, tie: Tie) -> Path {
-  Tracker { pid, start_time, wrapper } = tie.tracker
-  "{@ties_folder()}/{tie.collector}+{pid}+{start_time}+{wrapper}"
-}
-
-fn parse_tie(name: Str) -> Tie? {
-  [collector, pid, start_time, wrapper] = name.split('+').list() else return none
-  Tie {
-    collector,
-    tracker: Tracker {
-      pid: try Pid.of(try pid.to_int()),
-      start_time: try start_time.to_int(),
-      wrapper: try wrapper.to_int(),
-    },
-  }
-}
-
-pub fn Store.broken_ties(self) -> List<Tie> {
-  claim never uses files except [files.read, io.lock]
-
-  names = io.list_names(@ties_folder()) catch io.Error { reason: :missing, .. } { return [] }
-  names
-    .filter_map(name => parse_tie(name))
-    .filter(tie => try_lock(@tie_folder(tie)) is not none or tie.tracker.has_lost_wrapper())
-}
-
-// Returns the lock to give a witness, or none if this tie has one already.
-pub fn Store.tie(self, tie: Tie) -> io.File? {
-  if make_and_try_lock(@tie_folder(tie)) is none { return none }
-  held = io.open(@tie_folder(tie))
-  held.lock(wait: 0s, shared: true)
-  held
-}
-
-pub fn Store.untie(self, tie: Tie) { io.remove(@tie_folder(tie)) }

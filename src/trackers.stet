@@ -2,6 +2,7 @@
 //
 // A script's tracker adopts whatever the script's processes orphan, so it stays above them all
 // until it exits. If the script is stopped, it kills them all first.
+import cli
 import unix
 import ./marks
 import ./processes { Pid, ancestry, look_up, read_file }
@@ -9,6 +10,22 @@ import ./processes { Pid, ancestry, look_up, read_file }
 // The start time tells it from a later process that has the same ID. `wrapper` is the parent that
 // it had when it was found.
 pub data Tracker { pid: Pid, start_time: Int, wrapper: Int }
+
+// A tracker is written as three words, on a command line or in a file's name.
+pub Tracker is cli.Cli {
+  pid as "PID", start_time as "START-TIME", wrapper as "WRAPPER"
+}
+
+pub fn Tracker.words(self) -> List<Text> { ["{@pid}", "{@start_time}", "{@wrapper}"] }
+
+pub fn Tracker.from_words(words: [Str]) -> Tracker? {
+  [pid, start_time, wrapper] = words else return none
+  Tracker {
+    pid: try Pid.of(try pid.to_int()),
+    start_time: try start_time.to_int(),
+    wrapper: try wrapper.to_int(),
+  }
+}
 
 pub fn Tracker.is_running(self) -> Bool {
   look_up(@pid)?.start_time == @start_time and is_tracker(@pid)

@@ -3,7 +3,8 @@ import file_details
 import io
 import ./locks { lock_path, make_and_try_lock }
 import ./marks { Traces }
-import ./store { Store, Tie }
+import ./store { Store }
+import ./ties { Tie }
 import ./trackers
 
 // The sole right to work on one collector. The kernel ends it when its process does, so there are
@@ -64,7 +65,7 @@ pub fn take_turn(locked: Store, collector: Str) -> Turn {
   pids = marks.find_processes(traces)
   if is_unfinished(traces, pids) { fail Busy.left_running(pids) }
 
-  broken_ties = settled_ties(locked, collector)
+  broken_ties = ties.expect_settled(locked, collector)
 
   // A shared lock is enough to show in `read_traces`, and can be taken without write access.
   script_lock = io.open(script_folder)
@@ -91,23 +92,11 @@ fn is_unfinished(traces: Traces, found: [Int]) -> Bool {
   traces.locked_inode is not none or not found.is_empty()
 }
 
-// Returns the collector's broken ties, or fails if it may still be being stopped, since one that
-// ignores SIGTERM would pass its check meanwhile. From below the tracker, it will be tied again.
-fn settled_ties(locked: Store, collector: Str) -> List<Tie> {
-  ties = locked.broken_ties().filter(tie => tie.collector == collector)
-  for tie in ties {
-    is_above = trackers.around_self().any(tracker => tracker.pid == tie.tracker.pid)
-    if tie.tracker.is_running() and not is_above { fail Busy.tracked }
-  }
-
-  ties
-}
-
 // Fails if `take_turn` would, but unlocks the site before it looks through the processes. `found`
 // keeps those that it finds, to save a search the next time.
 pub fn expect_free(take locked: Store, collector: Str, edit found: List<Int>) {
   if is_taken(locked, collector) { fail Busy.taken }
-  _ = settled_ties(locked, collector)
+  _ = ties.expect_settled(locked, collector)
   traces = read_traces(script_path(locked, collector))
   _ = take locked
   found = marks.find_again(found, traces)
@@ -152,7 +141,7 @@ pub fn release(locked: Store, collector: Str, daemons: [Int]) {
   pids = marks.find_processes(traces)
   if not is_unfinished(traces, pids) {
     // There's nothing to release, but it mustn't be said that a check can go ahead if it can't.
-    _ = settled_ties(locked, collector)
+    _ = ties.expect_settled(locked, collector)
     return
   }
 
