@@ -26,7 +26,7 @@ pub fn approve(
   folder: Path,
   locked: Store,
   request: Request,
-  ahead: site.Schedule? = none,
+  prepared: site.CutsForGrant? = none,
 ) -> Approval {
   // Nothing stricter than the request is judged, so a refusal is about this request.
   claim before requests.expect_coverage(known, judged, asked, during) {
@@ -65,7 +65,7 @@ pub fn approve(
         })
   }
 
-  facts = read_facts(folder, locked, ahead)
+  facts = read_facts(folder, locked, prepared)
   facts.map.expect_collector(request.collector, "the command")
   turn = take_turn_or_refuse(locked, request.collector)
   window = request.slot_from(facts.now).window
@@ -182,9 +182,9 @@ pub fn grant(folder: Path, request: Request, script: Str) -> Grant {
   }
 
   // Many booked runs may become able to start at once.
-  ahead = if request.booking is none { none } else { site.read_ahead(folder) }
+  prepared = if request.booking is none { none } else { site.prepare_cuts(folder) }
   locked = store.lock(folder)
-  Approval { turn, recorded, is_early, window, .. } = approve(folder, locked, request, ahead)
+  Approval { turn, recorded, is_early, window, .. } = approve(folder, locked, request, prepared)
   var proposed = recorded
   proposed.record(request.collector, :maintenance(script, window.until), window.from)
   start_by = min(Clock.now() + max_start_delay, window.until)

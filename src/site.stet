@@ -1,9 +1,7 @@
 // The operator's files: the coverage map and the schedule of power cuts.
 import error
-import file_details
 import io
 import json { Json }
-import system
 import ./coverage { PowerCuts, Substation }
 
 pub data Collector { check: CheckCommand, check_seconds: Seconds = 60 }
@@ -22,7 +20,7 @@ fn is_name(text: Str) -> Bool {
 }
 
 fn map_path(folder: Path) -> Path { "{folder}/coverage.json" }
-fn schedule_path(folder: Path) -> Path { "{folder}/power-cuts.json" }
+pub fn schedule_path(folder: Path) -> Path { "{folder}/power-cuts.json" }
 
 // This file was read, and all of it is JSON that means this value.
 spec fn was_read<T: Json>(file: Path, value: T) -> Bool {
@@ -54,57 +52,35 @@ pub fn read_map(folder: Path) -> CoverageMap {
 }
 
 // Decoding a large schedule takes most of a decision's time, so it can be done before the site is
-// locked.
-pub type Schedule { contents: List<u8>, cuts: PowerCuts }
+// locked. A grant may rest on this, since it's only used if the file still has these very bytes.
+pub type CutsForGrant { contents: List<u8>, cuts: PowerCuts }
   claim json.means_strictly(json.unmarked(@contents), @cuts)
 
-pub fn read_ahead(folder: Path) -> Schedule? {
+pub fn prepare_cuts(folder: Path) -> CutsForGrant? {
   contents = io.read(schedule_path(folder)) catch _ { return none }
   cuts = json.decode_strict<PowerCuts>(contents) catch _ { return none }
-  Schedule { contents, cuts }
+  CutsForGrant { contents, cuts }
 }
 
-// It reads the file even if that was read ahead, and only saves decoding the same bytes again.
-pub fn read_power_cuts(folder: Path, map: CoverageMap, ahead: Schedule? = none) -> PowerCuts {
+// It reads the file even if the cuts were prepared, which only saves decoding the same bytes again.
+pub fn read_power_cuts(
+  folder: Path,
+  map: CoverageMap,
+  prepared: CutsForGrant? = none,
+) -> PowerCuts {
   claim if succeeds { was_read(schedule_path(folder), result) }
   claim if succeeds {
     every name, _ in result { map.collectors.has(name) }
   }
 
   contents = io.read(schedule_path(folder))
-  cuts = if ahead is some(earlier) and earlier.contents == contents {
+  cuts = if prepared is some(earlier) and earlier.contents == contents {
     copy earlier.cuts
   } else {
     decode<PowerCuts>(schedule_path(folder), contents)
   }
 
   for name, _ in cuts { map.expect_collector(name, "power-cuts.json") }
-  cuts
-}
-
-// What a waiting run keeps of the schedule. It goes by the file's details, so it's never the basis
-// of a grant.
-pub type RecentCuts { inode: Int, changed: system.FileTime, cuts: PowerCuts }
-
-// A disk's clock may tick this slowly, and two changes in one tick look alike.
-const disk_tick = 2s
-
-// Like `read_power_cuts`, but only reads the file if it has changed since `recent`.
-pub fn recent_power_cuts(folder: Path, map: CoverageMap, edit recent: RecentCuts?) -> PowerCuts {
-  now = Clock.now()
-  file = file_details.metadata_of(io.open(schedule_path(folder)))
-  if recent is some(last)
-      and last.inode == file.inode
-      and last.changed == file.changed
-      and last.cuts.all((name, _) => map.collectors.has(name)) {
-    return last.cuts
-  }
-
-  cuts = read_power_cuts(folder, map)
-  if file.changed.moment() + disk_tick < now {
-    recent = RecentCuts { inode: file.inode, changed: file.changed, cuts }
-  }
-
   cuts
 }
 

@@ -7,7 +7,7 @@ import ./slots { Facts }
 import ./store { Store }
 import ./turns
 
-pub fn read_facts(folder: Path, locked: Store, ahead: site.Schedule? = none) -> Facts {
+pub fn read_facts(folder: Path, locked: Store, prepared: site.CutsForGrant? = none) -> Facts {
   // Each fact is read afresh, during this call, which borrows the lock throughout.
   claim if succeeds {
     (any site.read_map(from) returned map { from == folder and identical(map, result.map) })
@@ -26,7 +26,7 @@ pub fn read_facts(folder: Path, locked: Store, ahead: site.Schedule? = none) -> 
   }
 
   map = site.read_map(folder)
-  cuts = site.read_power_cuts(folder, map, ahead)
+  cuts = site.read_power_cuts(folder, map, prepared)
   gather_facts(map, cuts, locked)
 }
 

@@ -1,12 +1,16 @@
 // Has a booked run wait until it can be granted, without holding up anyone else.
 import error
+import file_details
+import io
+import system
 import tasks
+import ./coverage { PowerCuts }
 import ./grants { Grant, grant }
 import ./outcomes { Refused, refusal }
 import ./programs
 import ./report
 import ./requests { Request, booked_window, judge, no_booking }
-import ./site
+import ./site { CoverageMap }
 import ./store { Store }
 import ./survey { gather_facts }
 import ./turns { Busy }
@@ -85,12 +89,12 @@ pub fn grant_booked(folder: Path, request: Request, script: [Text]) -> Grant {
 // Many runs that kept asking `grant` would keep the site locked. So each looks first, and does the
 // slow work without the lock, which means that a look can only refuse. This is what it keeps from
 // one look to the next.
-type Lookout { recent: site.RecentCuts? = none, left_running: List<Int> = [] }
+type Lookout { kept_cuts: CutsForRefusal? = none, left_running: List<Int> = [] }
 
 // It doesn't refuse if a file is at fault, or halfway through a change. `grant` will say which.
 fn Lookout.refuse_if_hindered(edit self, folder: Path, request: Request, is_in_slot: Bool) {
   map = site.read_map(folder) catch _ { return }
-  cuts = site.recent_power_cuts(folder, map, edit @recent) catch _ { return }
+  cuts = @cuts_for_refusal(folder, map) catch _ { return }
   if not map.collectors.has(request.collector) { return }
 
   locked = store.lock(folder)
@@ -107,4 +111,30 @@ fn Lookout.refuse_if_busy(edit self, folder: Path, collector: Str) {
   turns.expect_free(store.lock(folder), collector, edit @left_running) catch Busy(busy) {
     fail refusal(collector, busy)
   }
+}
+
+// The schedule as a look last read it. Only the file's details say that it hasn't changed, which is
+// enough to go on waiting, but never for a grant.
+type CutsForRefusal { inode: Int, changed: system.FileTime, cuts: PowerCuts }
+
+// A disk's clock may tick this slowly, and two changes in one tick look alike.
+const disk_tick = 2s
+
+// Like `site.read_power_cuts`, but only reads the file if it seems to have changed.
+fn Lookout.cuts_for_refusal(edit self, folder: Path, map: CoverageMap) -> PowerCuts {
+  now = Clock.now()
+  file = file_details.metadata_of(io.open(site.schedule_path(folder)))
+  if @kept_cuts is some(kept)
+      and kept.inode == file.inode
+      and kept.changed == file.changed
+      and kept.cuts.all((name, _) => map.collectors.has(name)) {
+    return kept.cuts
+  }
+
+  cuts = site.read_power_cuts(folder, map)
+  if file.changed.moment() + disk_tick < now {
+    @kept_cuts = CutsForRefusal { inode: file.inode, changed: file.changed, cuts }
+  }
+
+  cuts
 }
