@@ -150,13 +150,14 @@ pub fn grant(folder: Path, request: Request, script: Str) -> Grant {
       and from == folder
       and reading.is_same_hold(saving)
       and saving.is_for(folder)
-      and coverage.is_safe(
-        request.collector,
-        facts.map.substations,
-        saved.down(),
-        facts.cuts,
-        Window { from: facts.now, until: facts.now + request.duration },
-      )
+      and every down: Set<Text> {
+        if is_down_in(down, saved) {
+          coverage.is_safe(request.collector, facts.map.substations, down, facts.cuts, Window {
+            from: facts.now,
+            until: facts.now + request.duration,
+          })
+        }
+      }
   }
 
   // It's inside its own collector's booking, or else it's acceptable. Only an early run may use a
@@ -190,4 +191,9 @@ pub fn grant(folder: Path, request: Request, script: Str) -> Grant {
   start_by = min(Clock.now() + max_start_delay, window.until)
   locked.save(proposed)
   Grant { turn, is_early, start_by }
+}
+
+// The set has just the collectors that this ledger lists as down.
+spec fn is_down_in(down: Set<Text>, saved: Ledger) -> Bool {
+  every name: Text { down.has(name) == saved.outages.has(name) }
 }

@@ -25,10 +25,14 @@ pub type Basis = unbooked | early(booking: Int) | in_slot(booking: Int, booked: 
 
 // Fails unless the collector can be spared from now, by the rule for that kind of request.
 pub fn judge(take facts: Facts, request: Request) -> Basis {
+  // Each of those rules includes the coverage rule.
+  claim if succeeds { is_covered(old facts, request) }
+
   slot = request.slot_from(facts.now)
   number = request.booking else {
     expect_known_bookings(facts)
     expect_acceptable(facts, slot)
+    proof safe_slot_is_covered(facts, request, slot)
     return :unbooked
   }
 
@@ -38,7 +42,9 @@ pub fn judge(take facts: Facts, request: Request) -> Basis {
   if request.may_be_early and facts.now < booked.from {
     // That wouldn't end a booked run, so this one goes on waiting.
     expect_known_bookings(facts) catch e { fail Refused { reasons: ["{e}"] } }
-    expect_acceptable(facts.without_booking(number), slot)
+    rest = facts.without_booking(number)
+    expect_acceptable(rest, slot)
+    proof safe_slot_is_covered(rest, request, slot)
     return :early(number)
   }
 
@@ -47,6 +53,30 @@ pub fn judge(take facts: Facts, request: Request) -> Basis {
   down.add(request.collector)
   expect_coverage(facts, down, request.collector, slot.window)
   :in_slot(number, booked)
+}
+
+// It passes the coverage rule, with its own collector down beside those that are recorded.
+pub spec fn is_covered(facts: Facts, request: Request) -> Bool {
+  window = Window { from: facts.now, until: facts.now + request.duration }
+  every down: Set<Text> {
+    if slots.is_down_with(down, facts, request.collector) {
+      coverage.is_safe(request.collector, facts.map.substations, down, facts.cuts, window)
+    }
+  }
+}
+
+proof fn safe_slot_is_covered(facts: Facts, request: Request, slot: Slot) {
+  require slots.is_safe(facts, slot) and slot.collector == request.collector
+  require slot.window.from == facts.now and slot.window.until == facts.now + request.duration
+  claim is_covered(facts, request)
+
+  prove every down: Set<Text> {
+    if slots.is_down_with(down, facts, slot.collector) {
+      coverage.is_safe(slot.collector, facts.map.substations, down, facts.cuts, slot.window)
+    }
+  } by {
+    slots.safe_slot_has_coverage(facts, slot, down, slot.window)
+  }
 }
 
 pub fn expect_acceptable(facts: Facts, slot: Slot) {

@@ -279,7 +279,7 @@ pub fn Facts.obstacles(self, slot: Slot) -> List<Obstacle> {
 }
 
 // `down` is what the coverage rule counts as down for this collector's request.
-spec fn is_down_with(down: Set<Text>, facts: Facts, collector: Str) -> Bool {
+pub spec fn is_down_with(down: Set<Text>, facts: Facts, collector: Str) -> Bool {
   every name: Text {
     down.has(name) == (facts.ledger.outages.has(name) or name == collector)
   }
