@@ -601,22 +601,37 @@ test "whatever fails, no check is run beside a killed script's helper" {
 // Long enough for another command to finish, but not for a granted script to be too late to start.
 const pause = 4500ms
 
+// No command makes this many, which `race` checks.
+const max_file_operations = 120
+
+// `other` is none if the paused side had ended before that operation.
+data Race<A, B> { paused: A, other: B?, operation: Int }
+
+// Runs the test once for each file operation of `first`, which is paused there while `second` runs.
+fn race<A, B>(
+  first: concurrent fn() -> A,
+  second: concurrent fn() -> B,
+  longest_pause: Duration = pause,
+) -> Race<A, B> {
+  operation = each(1..=max_file_operations)
+  (paused, other) = sim.pause_at_file_operation(operation, longest_pause, first, _ => second())
+  if operation == max_file_operations { expect other is none }
+  Race { paused, other, operation }
+}
+
+// Returns the results of two commands, or none if the second didn't get to run.
+fn race_commands(first: Str, second: Str) -> (CommandResult, CommandResult)? {
+  Race { paused, other, .. } = race(() => tool(first), () => tool(second))
+  (paused, try other)
+}
+
 test "of two requests that are safe only separately, exactly one is granted" {
   set_time_limit(120s)
   with_site(() => {
     (first, second) = each(("a", "b"), ("b", "c"), ("c", "d"))
-    operation = each(1..=90)
-    (paused, other) = sim.pause_at_file_operation(
-      operation,
-      pause,
-      () => tool("run {first} --for 1h -- fail"),
-      _ => tool("run {second} --for 1h -- fail"),
-    )
-
-    if operation == 90 { expect other is none }  // So no operation was left out.
-    if other is some(outcome) {
-      expect [paused.exit_code, outcome.exit_code].sorted() == [1, 3]
-    }
+    (paused, other) =
+      race_commands("run {first} --for 1h -- fail", "run {second} --for 1h -- fail") else return
+    expect [paused.exit_code, other.exit_code].sorted() == [1, 3]
   })
 }
 
@@ -630,20 +645,10 @@ test "of two requests that clash only during a later cut, exactly one is granted
   run_as_written()  // The test above damages the same inputs.
   with_site(() => {
     at = schedule_later_clash()
-    operation = each(1..=90)
-    (paused, other) = sim.pause_at_file_operation(
-      operation,
-      pause,
-      () => tool("run c --for 3h -- fail"),
-      _ => tool("run d --for 3h -- fail"),
-    )
-
-    if operation == 90 { expect other is none }
-    if other is some(outcome) {
-      expect [paused.exit_code, outcome.exit_code].sorted() == [1, 3]
-      expect (paused.stderr + outcome.stderr).contains("Benoni dark at {at}")
-      expect Exec.calls == [["fail"]] and is_down("c") != is_down("d")
-    }
+    (paused, other) = race_commands("run c --for 3h -- fail", "run d --for 3h -- fail") else return
+    expect [paused.exit_code, other.exit_code].sorted() == [1, 3]
+    expect (paused.stderr + other.stderr).contains("Benoni dark at {at}")
+    expect Exec.calls == [["fail"]] and is_down("c") != is_down("d")
   })
 }
 
@@ -690,16 +695,8 @@ test "a report isn't lost to another command that saves at the same time" {
   with_site(() => {
     expect tool("down a --reason fire").exit_code == 0
     command = each("down b --reason fire", "check a", "run d --for 1h -- fail")
-    operation = each(1..=90)
-    (_, other) = sim.pause_at_file_operation(
-      operation,
-      pause,
-      () => tool(command),
-      _ => tool("down c --reason fire"),
-    )
-
-    if operation == 90 { expect other is none }
-    if other is some(outcome) { expect outcome.exit_code == 0 and is_down("c") }
+    (_, reported) = race_commands(command, "down c --reason fire") else return
+    expect reported.exit_code == 0 and is_down("c")
   })
 }
 
@@ -1032,15 +1029,7 @@ test "a search can reach the end of time" {
 
 test "the slots of an evening of load shedding are booked, refused, cancelled and listed" {
   with_site(() => {
-    collectors = [1, 2, 3, 4][..].map(number => "\"jhb-{number}\": " + `{"check": ["true"]}`)
-    write_file(
-      "site/coverage.json",
-      `{"collectors": {`
-        + collectors.join(", ")
-        + `}, "substations": {`
-        + `"Orlando": {"required": 1, "collectors": ["jhb-1", "jhb-2", "jhb-3"]}, `
-        + `"Kelvin": {"required": 1, "collectors": ["jhb-1", "jhb-4"]}}}`,
-    )
+    write_map([("Orlando", 1, ["jhb-1", "jhb-2", "jhb-3"]), ("Kelvin", 1, ["jhb-1", "jhb-4"])])
     write_file(
       "site/power-cuts.json",
       `{"jhb-4": [{"from": "2099-03-01T18:00:00+02:00", "until": "2099-03-01T20:30:00+02:00"}], `
@@ -1166,19 +1155,15 @@ test "a booked run isn't granted by a schedule that changed while it waited for 
   with_site(() => {
     expect tool("book a --for 1h --reason kernel").exit_code == 0
     _ = schedule_cut(["b"], 2h)
-    operation = each(1..=120)
-    (_, was_added) = sim.pause_at_file_operation(
-      operation,
-      pause,
+    Race { other: was_added, .. } = race(
       () => tool("run a --for 3590s --booking 1 -- fail"),
-      _ => {
+      () => {
         _held = io.lock("site/state/", wait: 0s) catch _ { return false }
         _ = schedule_cut(["b"], 10m)
         not recorded().outages.has("a")
       },
     )
 
-    if operation == 120 { expect was_added is none }
     expect Exec.calls.is_empty() == (was_added == true)
   })
 }
@@ -1273,33 +1258,27 @@ test "of two commands that want the same time, exactly one gets it" {
       ("run b --for 1h -- fail", booking),
     )
 
-    operation = each(1..=90)
-    (paused, other) =
-      sim.pause_at_file_operation(operation, pause, () => tool(first), _ => tool(second))
-    if operation == 90 { expect other is none }
-    if other is some(outcome) {
-      codes = [paused.exit_code, outcome.exit_code].sorted()
-      expect codes == if is_booked(1) { [0, 3] } else { [1, 3] }
-      expect not is_booked(2) and is_booked(1) != is_down("b")
-    }
+    (paused, other) = race_commands(first, second) else return
+    codes = [paused.exit_code, other.exit_code].sorted()
+    expect codes == if is_booked(1) { [0, 3] } else { [1, 3] }
+    expect not is_booked(2) and is_booked(1) != is_down("b")
   })
 }
 
-test "a booking goes to exactly one of a run and another run or a cancel" {
+test "a booking goes to exactly one of a run, early or not, and another run or a cancel" {
   run_as_written()
+  set_time_limit(120s)
   with_site(() => {
-    expect tool("book a --for 1h --reason kernel").exit_code == 0
-    run = "run a --for 15m --booking 1 -- fail"
+    is_early = each(false, true)
+    booked = if is_early { book("a", 1h, "1h") } else { tool("book a --for 1h --reason kernel") }
+    expect booked.exit_code == 0
+    run = "run a --for 15m --booking 1 {if is_early { "--early" } else { "" }} -- fail"
     (first, second) = each((run, run), (run, "cancel 1"), ("cancel 1", run))
-    operation = each(1..=120)
-    (paused, other) =
-      sim.pause_at_file_operation(operation, pause, () => tool(first), _ => tool(second))
-    if operation == 120 { expect other is none }
-    if other is some(outcome) {
-      // The winner is a run whose script fails, or else the cancel.
-      expect [paused.exit_code, outcome.exit_code].sorted() == [Exec.calls.size, 2]
-      expect Exec.calls.size <= 1 and not is_booked(1)
-    }
+    (paused, other) = race_commands(first, second) else return
+
+    // The winner is a run whose script fails, or else the cancel.
+    expect [paused.exit_code, other.exit_code].sorted() == [Exec.calls.size, 2]
+    expect Exec.calls.size <= 1 and not is_booked(1)
   })
 }
 
@@ -1327,14 +1306,7 @@ test "whatever fails, a booking either stays or becomes an outage, and starts at
 
 test "two far-off bookings are refused, started early and used up" {
   with_site(() => {
-    write_file(
-      "site/coverage.json",
-      `{"collectors": {"jhb-1": {"check": ["true"]}, "jhb-2": {"check": ["true"]}, `
-        + `"jhb-3": {"check": ["true"]}}, "substations": {`
-        + `"Orlando": {"required": 1, "collectors": ["jhb-1", "jhb-2"]}, `
-        + `"Kelvin": {"required": 2, "collectors": ["jhb-1", "jhb-2", "jhb-3"]}}}`,
-    )
-    Exec.register("true", Script {})
+    write_map([("Orlando", 1, ["jhb-1", "jhb-2"]), ("Kelvin", 2, ["jhb-1", "jhb-2", "jhb-3"])])
     expect tool("book jhb-1 --for 2h --reason kernel --from 2099-03-01T17:00:00+02:00")
       == CommandResult { stdout: "1 2099-03-01T15:00:00Z 2099-03-01T17:00:00Z\n" }
     expect_error("run jhb-1 --for 90m --early -- patch", "--early needs --booking")
@@ -1351,7 +1323,7 @@ test "two far-off bookings are refused, started early and used up" {
     rebuild = tool("run jhb-2 --for 19000d --booking 2 --early -- fail")
     expect rebuild.exit_code == 1 and rebuild.stderr.contains("early")
     expect_error("cancel 2", "no current booking 2")
-    expect Exec.calls == [["patch"], ["true"], ["fail"]]
+    expect Exec.calls == [["patch"], ["probe"], ["fail"]]
   })
 }
 
@@ -1472,18 +1444,12 @@ test "wherever a run is held up, it's called early just if it's granted before i
   with_site(() => {
     expect book("a", 3s, "1h").exit_code == 0
     slot_start = recorded().bookings[1].slot.window.from
-    operation = each(1..=120)
-    (outcome, other) = sim.pause_at_file_operation(
-      operation,
-      pause,
-      () => tool("run a --for 30m --booking 1 --early -- fail"),
-      _ => wait(4s),
-    )
-
+    Race { paused, other, operation } =
+      race(() => tool("run a --for 30m --booking 1 --early -- fail"), () => wait(4s))
     was_early = recorded().outages["a"].since < slot_start
-    expect outcome.exit_code == 1 and outcome.stderr.contains("early") == was_early
+    expect paused.exit_code == 1 and paused.stderr.contains("early") == was_early
     if operation == 1 { expect not was_early }
-    if operation == 120 { expect was_early and other is none }
+    if other is none { expect was_early }
   })
 }
 
@@ -1498,19 +1464,16 @@ test "wherever a run is held up, its script starts in the time that was granted,
     }
 
     (length, delay, is_too_long) = each(("30m", 4s, false), ("30m", 5s, true), ("3s", 3s, true))
-    operation = each(1..=120)
-    (outcome, was_granted) = sim.pause_at_file_operation(
-      operation,
-      10s,
+    Race { paused: outcome, other: was_granted, .. } = race(
       () => tool("run a --for {length} {request} -- fail"),
-      _ => {
+      () => {
         is_granted = Exec.calls.is_empty() and recorded().outages.has("a")
         wait(delay)
         is_granted
       },
+      longest_pause: 10s,
     )
 
-    if operation == 120 { expect was_granted is none }
     if was_granted == true and is_too_long { expect Exec.calls.is_empty() }
     if was_granted is none or not is_too_long { expect Exec.calls == [["fail"]] }
     expect outcome.stderr.contains("wasn't started") == Exec.calls.is_empty()
@@ -1570,41 +1533,20 @@ test "what ends a booked run's wait ends an early one's, and only a cancel ends 
   })
 }
 
-test "a booking goes to exactly one of an early run and another or a cancel" {
-  run_as_written()
-  with_site(() => {
-    expect book("a", 1h, "1h").exit_code == 0
-    run = "run a --for 15m --booking 1 --early -- fail"
-    (first, second) = each((run, run), (run, "cancel 1"), ("cancel 1", run))
-    operation = each(1..=120)
-    (paused, other) =
-      sim.pause_at_file_operation(operation, pause, () => tool(first), _ => tool(second))
-    if operation == 120 { expect other is none }
-    if other is some(outcome) {
-      expect [paused.exit_code, outcome.exit_code].sorted() == [Exec.calls.size, 2]
-      expect Exec.calls.size <= 1 and not is_booked(1)
-    }
-  })
-}
-
 test "of an early run and a booking that want the same time, exactly one gets it" {
   run_as_written()
   with_site(() => {
     expect book("a", 1h, "1h").exit_code == 0
-    operation = each(1..=120)
-    (early, rival) = sim.pause_at_file_operation(
-      operation,
-      pause,
+    Race { paused: early, other: rival, .. } = race(
       () => {
         early = start_command("site run a --for 15m --booking 1 --early -- fail")
         wait(1s)
         early
       },
-      _ => tool("book b --for 30m --reason kernel"),
+      () => tool("book b --for 30m --reason kernel"),
     )
 
     wait(10s)
-    if operation == 120 { expect rival is none }
     is_rival_first = rival?.exit_code == 0
     expect is_booked(1) == is_rival_first and is_booked(2) == is_rival_first
     expect early.exit_code() == if is_rival_first { none } else { some(1) }

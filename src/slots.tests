@@ -1,4 +1,4 @@
-// Compares the rule with a plain model of the ticket's words, which tries every tick of the clock.
+// Compares the rule with a plain model of it, which tries every tick of the clock.
 import ./ledger { Booking }
 import ./search
 
