@@ -253,7 +253,7 @@ fn perform(options: Options) -> u8 {
   exit.code
 }
 
-fn main() -> u8 {
+pub fn main() -> u8 {
   options = cli.read<Options>("safe-offline", reject_repeats: true) catch e { return cli.report(e) }
   perform(options) catch e {
     exit: Exit = match e {

@@ -8,65 +8,16 @@ import tasks
 import time
 import unix
 import server/scenarios {
-  CommandResult, HostProcess, check_all_or_nothing, check_concurrent, move_clock, power_loss,
-  read_file, remove_file, run_command, start_command, wait, write_file,
+  CommandResult, HostProcess, move_clock, power_loss, read_file, remove_file, run_command,
+  start_command, wait, write_file,
 }
 import ./coverage
+import ./scenes/helpers {
+  book, coverage_map, edit_map, expect_error, is_booked, is_down, recorded, schedule_cut,
+  schedule_later_clash, show_helper, sleeping, tool, wait_for_slot, with_site, write_map,
+}
 
 with scenarios
-
-// Soweto needs one of a and b. Benoni needs two of b, c and d.
-const coverage_map = """
-  \{
-    "collectors": \{
-      "a": \{"check": ["probe", "a"]},
-      "b": \{"check": ["probe", "b"]},
-      "c": \{"check": ["probe", "c"]},
-      "d": \{"check": ["probe", "d"], "check_seconds": 5}
-    },
-    "substations": \{
-      "Soweto": \{"required": 1, "collectors": ["a", "b"]},
-      "Benoni": \{"required": 2, "collectors": ["b", "c", "d"]}
-    }
-  }
-  """
-
-fn with_site(scene: fn()) {
-  files: [(Str, [u8])] = [
-    ("site/coverage.json", coverage_map),
-    ("site/power-cuts.json", "\{}"),
-    ("/proc/1/limits", "Max file size  unlimited  unlimited  bytes\n"),
-    ("/proc/1/fdinfo/0", "pos:\t0\n"),
-  ]
-
-  scenarios.run(main, autostart: false, files: files, () => {
-    Exec.register("probe", Script {})
-    Exec.register("patch", Script { steps: [:sleep(10m)] })
-    Exec.register("fail", Script { code: 9 })
-    expect tool("init") == CommandResult {}
-    scene()
-  })
-}
-
-fn tool(arguments: Str) -> CommandResult { run_command("site {arguments}") }
-
-// Schedules a one-hour cut for each of these collectors, and returns when it starts.
-fn schedule_cut(collectors: [Str], starts_in: Duration) -> Text {
-  from = (Clock.now() + starts_in).round_down(1s)
-  cut = "[\{\"from\": \"{from}\", \"until\": \"{from + 1h}\"}]"
-  write_file("site/power-cuts.json", "\{{collectors.map(name => "\"{name}\": {cut}").join(",")}}")
-  report.format_time(from)
-}
-
-fn edit_map(old_text: Str, new_text: Str) {
-  expect coverage_map.contains(old_text)
-  write_file("site/coverage.json", coverage_map.replace(old_text, new_text))
-}
-
-fn expect_error(arguments: Str, message: Str) {
-  outcome = tool(arguments)
-  expect outcome.exit_code == 2 and outcome.stderr.contains(message)
-}
 
 test "a refusal names each substation that would be short, when and why" {
   with_site(() => {
@@ -201,12 +152,6 @@ test "renaming a collector that's down doesn't make it available" {
 
 test "a misspelled collector can't be reported" {
   with_site(() => expect_error("down z --reason fire", "names z"))
-}
-
-fn is_down(collector: Str) -> Bool {
-  status = tool("status")
-  expect status.exit_code == 0
-  status.stdout.lines().any(line => line.starts_with("{collector} is down"))
 }
 
 test "a check that passes restores its own collector, and no other" {
@@ -410,15 +355,6 @@ fn leave_helper(status: Str) {
   wait(1m)
   show_helper(status)
 }
-
-// Has /proc show a process 77 with the first script's mark and this status.
-fn show_helper(status: Str) {
-  mark = Exec.start_settings[0].limits[0].soft
-  write_file("/proc/77/limits", "Max cpu time  9  9  seconds\nMax file size  {mark}  unlimited\n")
-  write_file("/proc/77/status", status)
-}
-
-const sleeping = "State:\tS (sleeping)\nThreads:\t1\n"
 
 test "a killed script's helper keeps checks and scripts off its own collector until it ends" {
   with_site(() => {
@@ -635,12 +571,6 @@ test "of two requests that are safe only separately, exactly one is granted" {
   })
 }
 
-// Now Benoni can spare both c and d, except during b's cut. Returns when that starts.
-fn schedule_later_clash() -> Text {
-  edit_map(`"required": 2`, `"required": 1`)
-  schedule_cut(["b"], 2h)
-}
-
 test "of two requests that clash only during a later cut, exactly one is granted" {
   run_as_written()  // The test above damages the same inputs.
   with_site(() => {
@@ -719,18 +649,6 @@ test "whatever fails, a collector that never passes its check is never restored"
     power_loss()
     if Exec.calls.has(["patch"]) { expect is_down("a") }
   })
-}
-
-// Books a slot that starts this long from now.
-fn book(collector: Str, starts_in: Duration, length: Str) -> CommandResult {
-  from = (Clock.now() + starts_in).round_down(1s)
-  tool("book {collector} --for {length} --reason kernel --from {from}")
-}
-
-fn is_booked(number: Int) -> Bool {
-  status = tool("status")
-  expect status.exit_code == 0
-  status.stdout.contains("Booking {number}:")
 }
 
 test "status lists bookings after the outages, by start and then number" {
@@ -1061,12 +979,6 @@ test "the slots of an evening of load shedding are booked, refused, cancelled an
         + "Booking 3: jhb-1 from 2099-03-01T21:00:00Z until 2099-03-01T22:00:00Z: certificates\n",
     }
   })
-}
-
-// Books a for an hour from a minute ahead, and starts a run that has a minute to spare in that.
-fn wait_for_slot() -> HostProcess {
-  expect book("a", 1m, "1h").stdout.starts_with("1 ")
-  start_command("site run a --for 59m --booking 1 -- patch")
 }
 
 test "a booked run waits for its slot, holding up nobody, and then uses the booking up" {
@@ -1432,11 +1344,6 @@ test "once its slot has begun, an early run is an ordinary booked run" {
     expect Exec.calls == [["patch"]] and waiting.wait_for_exit(1h) == 0
     expect not waiting.stderr().contains("early")
   })
-}
-
-fn recorded() -> ledger.Ledger {
-  contents = read_file("site/state/outages.json") else panic("init wrote it")
-  json.decode_saved<ledger.Ledger>(contents)
 }
 
 test "wherever a run is held up, it's called early just if it's granted before its slot" {
@@ -1832,23 +1739,6 @@ test "any series of commands agrees with a plain model" (steps: Steps) {
       }
     }
   })
-}
-
-// Replaces the map with one of these substations, each with how many of its collectors it requires.
-// Every collector's check is `probe`.
-fn write_map(substations: [(Str, Size, [Str])]) {
-  var map = site.CoverageMap { collectors: Map(), substations: Map() }
-  for (name, required, members) in substations {
-    var collectors = Set<Text>()
-    for member in members {
-      collectors.add(member)
-      map.collectors[member] = site.Collector { check: ["probe"] }
-    }
-
-    map.substations[name] = coverage.Substation { required, collectors }
-  }
-
-  write_file("site/coverage.json", json.encode(map))
 }
 
 test "a site that has lost its record is started again, checked, patched and reported on" {
