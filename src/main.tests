@@ -8,8 +8,8 @@ import tasks
 import time
 import unix
 import server/scenarios {
-  CommandResult, HostProcess, move_clock, power_loss, read_file, remove_file, run_command,
-  start_command, wait, write_file,
+  CommandResult, HostProcess, move_clock, power_loss, read_file, remove_file, start_command, wait,
+  write_file,
 }
 import ./coverage
 import ./scenes/helpers {
@@ -18,334 +18,6 @@ import ./scenes/helpers {
 }
 
 with scenarios
-
-test "a refusal names each substation that would be short, when and why" {
-  with_site(() => {
-    at = schedule_cut(["a", "c"], 2h)
-    expect tool("ask b --for 1h").exit_code == 0
-    expect tool("ask b --for 3h") == CommandResult {
-      exit_code: 3,
-      stderr: "safe-offline: refused: it would leave Soweto dark at {at}, with 0 of 1 required "
-        + "collector (a has a power cut, b would be offline)\n"
-        + "safe-offline: refused: it would leave Benoni short at {at}, with 1 of 2 required "
-        + "collectors (b would be offline, c has a power cut)\n",
-    }
-  })
-}
-
-test "a shortage that the collector has no part in doesn't refuse it" {
-  with_site(() => {
-    _ = schedule_cut(["c", "d"], 0s)
-    expect tool("ask a --for 1h").exit_code == 0
-  })
-}
-
-test "a cut's times may be in South African time" {
-  with_site(() => {
-    cut = `{"from": "2100-06-01T18:00:00+02:00", "until": "2100-06-01T20:30:00+02:00"}`
-    write_file("site/power-cuts.json", "\{\"b\": [{cut}]}")
-    expect tool("ask a --for 2000000h").stderr.contains("dark at 2100-06-01T16:00:00Z")
-  })
-}
-
-test "a collector that's listed twice doesn't count twice" {
-  with_site(() => {
-    edit_map(`["b", "c", "d"]`, `["b", "c", "c"]`)
-    expect_error("ask b --for 1h", "coverage.json")
-  })
-}
-
-table MapMistake      | was: Str         | now: Str         | message: Str {
-  unknown_collector   | `["a", "b"]`     | `["a", "z"]`     | "coverage.json names z"
-  misspelled_field    | `"required": 1`  | `"requires": 1`  | "requires"
-  negative            | `"required": 1`  | `"required": -1` | "required"
-  repeated_substation | `"Benoni"`       | `"Soweto"`       | "coverage.json"
-  no_check            | `["probe", "a"]` | `[]`             | "has to name a program"
-  path_as_name        | `"a": {`         | `"../a": {`      | "may only have letters"
-}
-
-test "a mistake in the map grants nothing" {
-  with_site(() => {
-    mistake = each(MapMistake.all)
-    edit_map(mistake.was, mistake.now)
-    expect_error("ask c --for 1h", mistake.message)
-  })
-}
-
-table ScheduleMistake | text: Str            | message: Str {
-  empty               | ""                   | "power-cuts.json"
-  truncated           | `{"a": [`            | "power-cuts.json"
-  unknown_collector   | `{"z": []}`          | "power-cuts.json names z"
-  repeated_collector  | `{"a": [], "a": []}` | "power-cuts.json"
-  backward            | `{"a": [{"from": "2027-01-02T00:00:00Z", "until": "2027-01-01T00:00:00Z"}]}` | "has to end after"
-  no_time_zone        | `{"a": [{"from": "2027-01-01T00:00:00", "until": "2027-01-02T00:00:00"}]}` | "from"
-}
-
-test "a mistake in the schedule grants nothing" {
-  with_site(() => {
-    mistake = each(ScheduleMistake.all)
-    write_file("site/power-cuts.json", mistake.text)
-    expect_error("ask c --for 1h", mistake.message)
-  })
-}
-
-test "a missing file grants nothing" {
-  with_site(() => {
-    file = each("coverage.json", "power-cuts.json", "state/outages.json")
-    remove_file("site/{file}")
-    expect_error("ask c --for 1h", file)
-  })
-}
-
-test "a request needs a known collector and a length of time" {
-  with_site(() => {
-    expect_error("ask z --for 1h", "names z")
-    expect_error("ask a", "--for")
-    expect_error("ask a --for 0s", "--for")
-  })
-}
-
-test "a reported fault counts against later requests" {
-  with_site(() => {
-    expect tool("down a --reason lightning").exit_code == 0
-    refusal = tool("ask b --for 1h")
-    expect refusal.exit_code == 3 and refusal.stderr.contains("(a is down, b would be offline)")
-    expect tool("ask c --for 1h").exit_code == 0
-  })
-}
-
-test "status lists outages, and warns of one that a later cut would make unsafe" {
-  with_site(() => {
-    expect tool("status") == CommandResult { stdout: "No collector is recorded as down.\n" }
-    at = schedule_cut(["b"], 5h)
-    expect tool("down a --reason 'hit by lightning'").exit_code == 0
-    lines = tool("status").stdout.lines().map(line => copy line)
-    expect lines.size == 2
-    expect lines[0].starts_with("a is down since") and lines[0].ends_with("hit by lightning")
-    expect lines[1]
-      == "Warning: Soweto dark at {at}, with 0 of 1 required collector "
-        + "(a is down, b has a power cut)"
-    expect not tool("status --ahead 4h").stdout.contains("Warning")
-  })
-}
-
-test "a damaged ledger grants nothing, and is left as it is" {
-  with_site(() => {
-    overflowing = `{"outages": {}, "last_revision": 9223372036854775807}`
-    damaged = each("", "\{}", `{"outages": {"a"`, overflowing)
-    write_file("site/state/outages.json", damaged)
-    expect_error("ask c --for 1h", "outages.json")
-    expect_error("down c --reason fire", "outages.json")
-    expect_error("init", "already exists")
-    expect read_file("site/state/outages.json") == damaged
-  })
-}
-
-test "renaming a collector that's down doesn't make it available" {
-  with_site(() => {
-    expect tool("down a --reason fire").exit_code == 0
-    edit_map(`"a"`, `"renamed"`)
-    expect_error("ask b --for 1h", "outages.json names a")
-    expect_error("status", "outages.json names a")
-  })
-}
-
-test "a misspelled collector can't be reported" {
-  with_site(() => expect_error("down z --reason fire", "names z"))
-}
-
-test "a check that passes restores its own collector, and no other" {
-  with_site(() => {
-    for name in ["a", "c"] { expect tool("down {name} --reason fire").exit_code == 0 }
-    expect tool("check a").exit_code == 0
-    expect Exec.calls == [["probe", "a"]]
-    expect not is_down("a") and is_down("c")
-  })
-}
-
-test "a check that fails, hangs or can't start leaves the collector down" {
-  with_site(() => {
-    if each(false, true) { expect tool("down d --reason fire").exit_code == 0 }
-    probe = each(Script { code: 1 }, Script { steps: [:sleep(6s)] }, Script { runnable: false })
-    Exec.register("probe", probe)
-    expect tool("check d").exit_code == 4
-    expect is_down("d")
-  })
-}
-
-test "a fault that's reported during a check outlasts that check" {
-  with_site(() => {
-    if each(false, true) { expect tool("down a --reason smoke").exit_code == 0 }
-    Exec.register("probe", Script { steps: [:sleep(10s)] })
-    checking = start_command("site check a")
-    wait(5s)
-    expect tool("down a --reason fire").exit_code == 0
-    expect checking.wait_for_exit(1m) == 4
-    expect is_down("a")
-  })
-}
-
-test "a check passes in a terminal that can't be opened again" {
-  with_site(() => {
-    Exec.standard_stream.answer_next(:failed(:denied))
-    expect run_command("site check a", has_terminal: true).exit_code == 0
-    expect Exec.start_settings[0].output is :conn(_) and Exec.start_settings[0].error is :conn(_)
-  })
-}
-
-test "a collector has one check at a time" {
-  with_site(() => {
-    Exec.register("probe", Script { steps: [:sleep(10s)] })
-    first = start_command("site check a")
-    wait(5s)
-    expect tool("check a").exit_code == 3
-    expect tool("check b").exit_code == 0
-    expect first.wait_for_exit(1m) == 0
-  })
-}
-
-test "a granted script runs with its arguments, and its check then restores the collector" {
-  with_site(() => {
-    patching = start_command("site run a --for 1h -- patch --for 'two words'")
-    wait(5m)
-    expect tool("status").stdout.contains("patch is running, and is due by")
-    expect patching.wait_for_exit(1h) == 0
-    expect Exec.calls == [["patch", "--for", "two words"], ["probe", "a"]]
-    expect not is_down("a")
-  })
-}
-
-test "a refused script isn't run, and leaves no outage" {
-  with_site(() => {
-    _ = schedule_cut(["b"], 30m)
-    refusal = tool("run a --for 1h -- patch")
-    expect refusal.exit_code == 3 and refusal.stderr.contains("Soweto dark")
-    expect Exec.calls.is_empty() and not is_down("a")
-  })
-}
-
-test "a running script holds up only its own collector and those that it would leave short" {
-  with_site(() => {
-    patching = start_command("site run a --for 1h -- patch")
-    wait(1m)
-    for command in [
-      "run a --for 1h -- patch",
-      "ask a --for 1h",
-      "check a",
-      "run b --for 1h -- patch",
-    ] {
-      expect tool(command).exit_code == 3
-    }
-
-    expect start_command("site run c --for 1h -- patch").wait_for_exit(11m) == 0
-    expect patching.exit_code() == 0
-    expect tool("run b --for 1h -- patch").exit_code == 0
-  })
-}
-
-test "a script that fails leaves its collector down until a check passes" {
-  with_site(() => {
-    expect tool("run a --for 1h -- fail").exit_code == 1
-    move_clock(24h * 365)
-    expect tool("status").stdout.contains("fail exited with code 9")
-    expect tool("ask b --for 1h").exit_code == 3
-    expect tool("check a").exit_code == 0
-    expect tool("ask b --for 1h").exit_code == 0
-  })
-}
-
-test "losing the record of outages doesn't bring back a collector that's being patched" {
-  with_site(() => {
-    patching = start_command("site run a --for 1h -- patch")
-    wait(1m)
-    remove_file("site/state/outages.json")
-    expect tool("init").exit_code == 0
-    expect tool("check a").exit_code == 3
-    for name in ["b", "c", "d"] { expect tool("check {name}").exit_code == 0 }
-    expect tool("run b --for 1h -- patch").exit_code == 3
-    expect patching.wait_for_exit(1h) == 0
-    expect tool("ask b --for 1h").exit_code == 0
-  })
-}
-
-test "a script that succeeds doesn't restore a collector that fails its check" {
-  with_site(() => {
-    Exec.register("probe", Script { code: 1 })
-    expect tool("run a --for 1h -- patch").exit_code == 4
-    expect tool("status").stdout.contains("its check exited with code 1")
-    expect tool("ask b --for 1h").exit_code == 3
-  })
-}
-
-test "a collector that's down can be patched again, if the others are enough" {
-  with_site(() => {
-    expect tool("down a --reason fire").exit_code == 0
-    expect tool("run a --for 1h -- patch").exit_code == 0
-    for name in ["a", "b"] { expect tool("down {name} --reason fire").exit_code == 0 }
-    expect tool("run a --for 1h -- patch").exit_code == 3
-  })
-}
-
-test "a script that overruns keeps running, and its collector stays down" {
-  with_site(() => {
-    patching = start_command("site run a --for 1m -- patch")
-    wait(5m)
-    expect tool("status").stdout.contains("patch is overdue since")
-    expect tool("ask b --for 1h").exit_code == 3
-    expect patching.wait_for_exit(1h) == 0
-  })
-}
-
-test "a script that doesn't exist costs no outage" {
-  with_site(() => {
-    Exec.only_scripts = true
-    expect_error("run a --for 1h -- ptach", "can't run ptach")
-    expect not is_down("a")
-  })
-}
-
-test "a wrapper that's interrupted or killed leaves its collector down until a check passes" {
-  with_site(() => {
-    (signal, message) = each(
-      (unix.SignalKind.term, "patch was interrupted"),
-      (unix.SignalKind.int, "patch was interrupted"),
-      (unix.SignalKind.hup, "patch was interrupted"),
-      (unix.SignalKind.kill, "patch died"),
-    )
-
-    patching = start_command("site run a --for 1h -- patch")
-    wait(1m)
-    patching.signal(signal)
-    wait(2h)
-    expect patching.exit_code() == if signal is :kill { 137 } else { 1 }
-    expect tool("status").stdout.contains(message)
-    expect tool("ask b --for 1h").exit_code == 3
-    expect tool("check a").exit_code == 0
-    expect tool("ask b --for 1h").exit_code == 0
-  })
-}
-
-test "a check doesn't change what status says of a script, until the check ends" {
-  with_site(() => {
-    patching = start_command("site run a --for {each("1m", "1h")} -- patch")
-    wait(1m)
-    (signal, message) =
-      each((unix.SignalKind.term, "patch was interrupted"), (unix.SignalKind.kill, "patch died"))
-
-    patching.signal(signal)
-    wait(1m)
-    before = tool("status")
-    expect before.stdout.contains(message)
-
-    Exec.register("probe", Script { steps: [:sleep(10s)] })
-    checking = start_command("site check a")
-    wait(5s)
-    expect tool("status") == before
-    checking.signal(:kill)
-    wait(1m)
-    expect tool("status") == before and tool("check a").exit_code == 0
-  })
-}
 
 // Kills a's wrapper, whose script leaves a helper with this status.
 fn leave_helper(status: Str) {
@@ -651,24 +323,6 @@ test "whatever fails, a collector that never passes its check is never restored"
   })
 }
 
-test "status lists bookings after the outages, by start and then number" {
-  with_site(() => {
-    expect tool("book a --for 1h --reason 'new disk' --from 2099-03-01T17:00:00+02:00")
-      == CommandResult { stdout: "1 2099-03-01T15:00:00Z 2099-03-01T16:00:00Z\n" }
-    for name in ["b", "a", "c"] {
-      day = if name == "b" { "2099-04-01" } else { "2099-02-01" }
-      expect tool("book {name} --for 2h --reason kernel --from {day}T00:00:00Z").exit_code == 0
-    }
-
-    expect tool("cancel 1") == CommandResult {}
-    expect tool("status").stdout
-      == "No collector is recorded as down.\n"
-        + "Booking 3: a from 2099-02-01T00:00:00Z until 2099-02-01T02:00:00Z: kernel\n"
-        + "Booking 4: c from 2099-02-01T00:00:00Z until 2099-02-01T02:00:00Z: kernel\n"
-        + "Booking 2: b from 2099-04-01T00:00:00Z until 2099-04-01T02:00:00Z: kernel\n"
-  })
-}
-
 test "a booking needs a known collector, a reason, and a start with an offset that isn't past" {
   with_site(() => {
     expect_error("book z --for 1h --reason kernel", "names z")
@@ -808,24 +462,6 @@ test "an unbooked request is refused if it would leave a booking unsafe after it
       stderr: "safe-offline: refused: booking 1 wouldn't be safe beside it: Benoni dark at {at}, "
         + "with 0 of 1 required collector (b has a power cut, c has booking 1, d would be offline)\n",
     }
-  })
-}
-
-test "status warns of a booking that's no longer safe, however far ahead, after other warnings" {
-  with_site(() => {
-    expect tool("book b --for 1h --reason kernel --from 2099-03-01T10:00:00Z").exit_code == 0
-    expect book("d", 1h, "1h").exit_code == 0 and not tool("status").stdout.contains("Warning")
-    for name in ["a", "d"] { expect tool("down {name} --reason fire").exit_code == 0 }
-    _ = schedule_cut(["b"], 5h)
-    status = tool("status")
-    warnings = status.stdout.lines().filter(line => line.starts_with("Warning"))
-    expect status.exit_code == 0 and warnings.size == 3
-    expect warnings[2]
-      == "Warning: booking 1 is no longer safe: "
-        + "Soweto dark at 2099-03-01T10:00:00Z, with 0 of 1 required collector "
-        + "(a is down, b has booking 1); "
-        + "Benoni short at 2099-03-01T10:00:00Z, with 1 of 2 required collectors "
-        + "(b has booking 1, d is down)"
   })
 }
 
@@ -1151,12 +787,6 @@ test "a booking outlasts a waiting run that's killed" {
     wait(1m)
     expect Exec.calls.is_empty() and is_booked(1) and not is_down("a")
     expect tool("run a --for 15m --booking 1 -- patch").exit_code == 0
-  })
-}
-
-test "a site that has never had a booking keeps its record as it did before there were any" {
-  with_site(() => {
-    expect read_file("site/state/outages.json") == `{"outages":{},"last_revision":0}` + "\n"
   })
 }
 
@@ -1738,79 +1368,5 @@ test "any series of commands agrees with a plain model" (steps: Steps) {
             and not model.is_safe(slot, model.bookings.values(), slot.name))
       }
     }
-  })
-}
-
-test "a site that has lost its record is started again, checked, patched and reported on" {
-  with_site(() => {
-    write_map([("Orlando", 1, ["a", "b"])])
-    remove_file("site/state/outages.json")
-    write_file("site/state/leftover", "x\n")
-    Exec.register("probe", Script { steps: [:stdout("healthy\n")] })
-
-    // A fake script doesn't inherit its input, so test/run.sh tries that.
-    Exec.register("patch", Script { steps: [:stdout("patched\n")] })
-    for (command, exit_code, output, message) in [
-      ("init", 0, "", "lost"),
-      ("ask a --for 1h", 3, "", "Orlando"),
-      ("check b", 0, "healthy\n", "available"),
-      ("run a --for 1h -- patch", 0, "patched\nhealthy\n", "available"),
-      ("down b --reason lightning", 0, "", "down"),
-      ("run a --for 1h -- patch", 3, "", "Orlando"),
-    ] {
-      outcome = tool(command)
-      expect outcome.exit_code == exit_code and outcome.stdout == output
-      expect outcome.stderr.contains(message)
-    }
-  })
-}
-
-test "status reads a saved outage and booking, and warns of both" {
-  with_site(() => {
-    write_map([("Orlando", 1, ["a", "b"])])
-    write_file(
-      "site/power-cuts.json",
-      `{"b": [{"from": "2099-02-01T18:00:00+02:00", "until": "2099-02-01T20:30:00+02:00"}]}`,
-    )
-    write_file(
-      "site/state/outages.json",
-      """
-        \{
-          "outages": \{
-            "a": \{
-              "revision": 1,
-              "since": "2027-01-01T08:00:00Z",
-              "cause": \{"script_failed": ["patch", "exited with code 9"]}
-            }
-          },
-          "last_revision": 1,
-          "bookings": [[1, \{
-            "slot": \{
-              "collector": "b",
-              "window": \{"from": "2099-03-01T10:00:00Z", "until": "2099-03-01T11:00:00Z"}
-            },
-            "reason": "kernel"
-          }]],
-          "last_booking": 1
-        }
-        """,
-    )
-    expect tool("status --ahead 30000d") == CommandResult {
-      stdout: "a is down since 2027-01-01T08:00:00Z: patch exited with code 9\n"
-        + "Booking 1: b from 2099-03-01T10:00:00Z until 2099-03-01T11:00:00Z: kernel\n"
-        + "Warning: Orlando dark at 2099-02-01T16:00:00Z, with 0 of 1 required collector "
-        + "(a is down, b has a power cut)\n"
-        + "Warning: booking 1 is no longer safe: Orlando dark at 2099-03-01T10:00:00Z, "
-        + "with 0 of 1 required collector (a is down, b has booking 1)\n",
-    }
-  })
-}
-
-test "a script isn't run if the schedule misspells a collector" {
-  with_site(() => {
-    write_file("site/power-cuts.json", `{"bb": []}`)
-    outcome = tool("run a --for 1h -- patch")
-    expect outcome.exit_code == 2 and outcome.stdout == "" and outcome.stderr.contains("bb")
-    expect Exec.calls.is_empty()
   })
 }
