@@ -106,7 +106,7 @@ test "a report isn't lost to another command that saves at the same time" {
 }
 
 test "of two commands that want the same time, exactly one gets it" {
-  run_as_written()  // The tests below try faults in the same commands.
+  run_as_written()  // faults.tests tries faults in the same commands.
   with_site(() => {
     booking = "book a --for 1h --reason kernel"
     (first, second) = each(
