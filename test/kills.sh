@@ -2,27 +2,7 @@
 # Kills the wrapper, its tracker (the process between it and the script) or a part of the script,
 # with SIGKILL.
 set -eu
-
-die() { echo "$*"; exit 1; }
-
-expect_exit() {
-  expected=$1
-  shift
-  code=0
-  "$PROGRAM" site "$@" > out 2> err || code=$?
-  [ "$code" = "$expected" ] || die "$*: expected exit code $expected, but got $code: $(cat err)"
-}
-
-eventually() {
-  for _ in $(seq 600); do
-    if "$@" > /dev/null 2>&1; then return; fi
-    sleep 0.05
-  done
-  die "never happened: $*"
-}
-
-is_running() { grep -qs '^State:[^Z]*$' "/proc/$1/status"; }
-is_gone() { ! is_running "$1"; }
+. "$(dirname "$0")/helpers.sh"
 
 # Runs a shell line as a's script, and waits for it to start ./helper.
 start() {
@@ -163,7 +143,7 @@ eventually is_gone "$tracker"
 kill -KILL $wrapper
 wait $wrapper || true
 expect_exit 3 check a
-grep -qF "still running ($daemon)" err || die "the daemon isn't named: $(cat err)"
+expect_text err "still running ($daemon)"
 expect_exit 0 release a "$daemon"
 expect_exit 3 ask b --for 1h
 expect_exit 0 check a

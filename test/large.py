@@ -2,6 +2,7 @@
 # Runs each command on a large site.
 import datetime, os, subprocess, time
 from large_site import *
+from sites import *
 
 
 def cpu_seconds():
@@ -11,16 +12,14 @@ def cpu_seconds():
 
 def run(command, exit_code):
     began, cpu_before = time.monotonic(), cpu_seconds()
-    result = subprocess.run([os.environ["PROGRAM"], "site", *command.split()], capture_output=True, text=True)
-    assert result.returncode == exit_code, (command, result.returncode, result.stderr)
+    result = expect(exit_code, "site", *command.split())
     print(f"{command}: {time.monotonic() - began:.2f} s")
     # The processor's time doesn't grow on a busy machine, as the clock's does.
     assert not command.startswith("book") or cpu_seconds() - cpu_before < 1, command
     return result
 
 
-os.mkdir("site")
-write_site(substations, cuts)
+write_large_site(substations, cuts)
 run("init", 0)
 run("run c10 --for 1h -- true", 0)
 run("ask c10 --for 2160h", 0)
@@ -35,7 +34,7 @@ run("cancel 2", 0)
 # Forty runs that can't start early leave the site unlocked, until one of them can.
 run("book c10 --for 720h --reason rebuild", 0)
 run("book c11 --for 5h --reason kernel --from 2099-03-01T00:00:00Z", 0)
-early = [os.environ["PROGRAM"], *"site run c11 --for 4h --booking 4 --early -- true".split()]
+early = [PROGRAM, *"site run c11 --for 4h --booking 4 --early -- true".split()]
 waiting = [subprocess.Popen(early, stderr=subprocess.DEVNULL) for _ in range(40)]
 try:
     time.sleep(3)
@@ -66,7 +65,7 @@ cuts = {
     ]
     for number, name in enumerate(names)
 }
-write_site({"all": {"required": 750, "collectors": names}}, cuts)
+write_large_site({"all": {"required": 750, "collectors": names}}, cuts)
 later = (start + datetime.timedelta(hours=3)).isoformat()
 run(f"book c0 --for 2h --reason kernel --from {later} --within 700h", 3)
 run(f"book c0 --for 2h --reason kernel --from {later} --within 720h", 0)

@@ -1,5 +1,6 @@
 # A large site: 1,000 collectors, 5,000 substations and 90 days of cuts.
-import datetime, fcntl, json, os, time
+import datetime, os, time
+from sites import is_locked, write_site
 
 names = [f"c{number}" for number in range(1000)]
 substations = {
@@ -16,22 +17,16 @@ cuts = {
 }
 
 
-def write_site(substations, cuts):
-    with open("site/coverage.json", "w") as file:
-        json.dump({"collectors": {name: {"check": ["true"]} for name in names}, "substations": substations}, file)
-    with open("site/power-cuts.json", "w") as file:
-        json.dump(cuts, file)
+def write_large_site(substations, cuts):
+    write_site("site", {name: {"check": ["true"]} for name in names}, substations, cuts)
 
 
 def times_locked():
     """Of 400 looks over four seconds."""
+    state = os.open("site/state", os.O_RDONLY)
     locked = 0
     for _ in range(400):
         time.sleep(0.01)
-        site = os.open("site/state", os.O_RDONLY)
-        try:
-            fcntl.flock(site, fcntl.LOCK_EX | fcntl.LOCK_NB)
-        except BlockingIOError:
-            locked += 1
-        os.close(site)
+        locked += is_locked(state)
+    os.close(state)
     return locked

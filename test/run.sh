@@ -1,30 +1,7 @@
 #!/bin/sh
 # Tries the built program, $PROGRAM, with real processes, signals and locks.
 set -eu
-
-die() { echo "$*"; exit 1; }
-
-# Runs a command of the tool, saves what it prints in out and err, and checks its exit code.
-expect_exit() {
-  expected=$1
-  shift
-  code=0
-  "$PROGRAM" site "$@" > out 2> err || code=$?
-  [ "$code" = "$expected" ] || die "$*: expected exit code $expected, but got $code: $(cat err)"
-}
-
-expect_text() { grep -qF -- "$2" "$1" || die "expected '$2' in $1, but got: $(cat "$1")"; }
-
-eventually() {
-  for _ in $(seq 600); do
-    if "$@" > /dev/null 2>&1; then return; fi
-    sleep 0.05
-  done
-  die "never happened: $*"
-}
-
-is_running() { grep -qs '^State:[^Z]*$' "/proc/$(cat "$1")/status"; }
-is_gone() { ! is_running "$1"; }
+. "$(dirname "$0")/helpers.sh"
 
 # Soweto needs one of a and b. A collector is healthy unless the site has a file NAME.broken.
 mkdir site
@@ -57,14 +34,14 @@ expect_exit 0 check a
 echo "A script that's killed takes its helpers with it, and its collector stays down."
 expect_exit 1 run a --for 1h -- sh -c 'setsid sleep 60 & echo $! > helper; kill -9 $$'
 expect_text err "killed by signal 9"
-is_gone helper || die "the helper is still running"
+is_gone "$(cat helper)" || die "the helper is still running"
 expect_exit 3 ask b --for 1h
 expect_exit 0 check a
 
 echo "A daemon that a script restarts keeps running, and doesn't keep the collector's lock."
 expect_exit 0 run a --for 1h -- sh -c 'sleep 60 > /dev/null 2>&1 & echo $! > daemon'
 expect_exit 0 run a --for 1h -- true
-is_running daemon || die "the daemon was killed"
+is_running "$(cat daemon)" || die "the daemon was killed"
 kill "$(cat daemon)"
 
 echo "An interrupted script may clean up."
@@ -96,5 +73,5 @@ wait $wrapper || true
 expect_exit 3 check a
 expect_exit 3 ask b --for 1h
 eventually "$PROGRAM" site check a
-is_gone stubborn.pid || die "a check passed while the script's helper was running"
+is_gone "$(cat stubborn.pid)" || die "a check passed while the script's helper was running"
 expect_exit 0 ask b --for 1h

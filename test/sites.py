@@ -1,5 +1,5 @@
-# What the scripts share: a small site whose collectors are real processes.
-import concurrent.futures, json, os, subprocess, time, traceback
+# What the Python scripts share: making a site, running the built program on it, and playing cases.
+import concurrent.futures, fcntl, json, os, subprocess, time, traceback
 
 PROGRAM = os.environ["PROGRAM"]
 
@@ -10,15 +10,18 @@ def write_script(path, text):
     os.chmod(path, 0o755)
 
 
-def make_site(folder, checks):
-    """Orlando requires one of the first three collectors."""
-    os.makedirs(folder)
-    collectors = {name: {"check": check} for name, check in checks.items()}
-    substations = {"Orlando": {"required": 1, "collectors": list(checks)[:3]}}
+def write_site(folder, collectors, substations, cuts):
+    os.makedirs(folder, exist_ok=True)
     with open(f"{folder}/coverage.json", "w") as file:
         json.dump({"collectors": collectors, "substations": substations}, file)
     with open(f"{folder}/power-cuts.json", "w") as file:
-        file.write("{}")
+        json.dump(cuts, file)
+
+
+def make_site(folder, checks, **settings):
+    """Starts a site where Orlando requires one of the first three collectors. Each has these settings."""
+    collectors = {name: {"check": check, **settings} for name, check in checks.items()}
+    write_site(folder, collectors, {"Orlando": {"required": 1, "collectors": list(checks)[:3]}}, {})
     expect(0, folder, "init")
 
 
@@ -35,6 +38,16 @@ def expect(exit_code, *words):
 
 def is_down(site, name):
     return f"{name} is down since" in expect(0, site, "status").stdout
+
+
+def is_locked(state):
+    """Takes a descriptor of a site's state folder."""
+    try:
+        fcntl.flock(state, fcntl.LOCK_EX | fcntl.LOCK_NB)
+    except BlockingIOError:
+        return True
+    fcntl.flock(state, fcntl.LOCK_UN)
+    return False
 
 
 def eventually(condition):

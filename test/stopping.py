@@ -1,5 +1,6 @@
 #!/usr/bin/env python3
-# Stops scripts that have started collectors. None may be killed and still count as available.
+# Stops scripts that have started collectors, which are real processes here. None may be killed and
+# still count as available.
 import glob, os, re, signal, subprocess, time
 from sites import *
 

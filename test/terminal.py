@@ -1,6 +1,6 @@
 #!/usr/bin/env python3
 # Runs each check outside a terminal and in several, and expects the same result and the same output.
-import json, os, pty, shutil, subprocess, sys, termios, threading, tty
+import os, pty, shutil, subprocess, sys, termios, threading, tty
 from sites import *
 
 # Makes the terminal that's its standard input the controlling one, and becomes the wrapper.
@@ -48,11 +48,7 @@ def start(site, words, output, error, controlling):
 
 
 def new_site(site, check, seconds):
-    make_site(site, {"a": check, "b": ["true"]})
-    coverage = json.load(open(f"{site}/coverage.json"))
-    coverage["collectors"]["a"]["check_seconds"] = seconds
-    with open(f"{site}/coverage.json", "w") as file:
-        json.dump(coverage, file)
+    make_site(site, {"a": check, "b": ["true"]}, check_seconds=seconds)
     write_script(f"{site}/probe", 'printf "%s|" "$SAFE_OFFLINE_COLLECTOR" "$@"')
 
 

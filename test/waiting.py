@@ -69,18 +69,16 @@ def replace(name, source):
     os.rename("site/new.json", f"site/{name}")
 
 
-os.mkdir("site")
-write_site({**substations, **{f"only{n}": {"required": 1, "collectors": [f"c{n}"]} for n in hundred}}, {})
+write_large_site({**substations, **{f"only{n}": {"required": 1, "collectors": [f"c{n}"]} for n in hundred}}, {})
 os.rename("site/coverage.json", "strict.json")
-write_site(substations, cuts)
+write_large_site(substations, cuts)
 os.rename("site/coverage.json", "usual.json")
 os.rename("site/power-cuts.json", "cuts.json")
 
 kinds = [left_process, left_only_mark_or_lock, overdue_script, shortage, shortage_before_slot]
 for hinder in kinds if is_full else kinds[:1]:
     shutil.rmtree("site")
-    os.mkdir("site")
-    write_site(substations, {})
+    write_large_site(substations, {})
     expect(0, "site", "init")
     started = []
     try:
