@@ -38,47 +38,80 @@ None.
 
 ## Other rules that a user would notice
 
-- A cut includes its start and not its end, and so does the time that a request asks for.
+### Coverage and slots
+
+- A cut, a slot and the time that a request asks for each include their start and not their end.
+  Only what remains of a slot counts.
 - A substation that is short only blocks requests for its own collectors.
-- A script that fails or is interrupted isn't followed by a check, since it may have set off a reboot
-  that is still to come. Someone has to run `check`.
+- A slot is *safe* if each of its collector's substations keeps its required number throughout,
+  counting as down:
+  - its own collector, and any collector during a scheduled cut;
+  - every recorded outage, except that of a script which is still running, isn't overdue, and is due
+    by the slot's start;
+  - the collector of each overlapping booking, from that booking's start to the end of this slot.
+- A slot is *acceptable* if it's safe, if each overlapping booking would be safe beside it at the
+  substations that they share, and if it overlaps neither a booking of its own collector nor the
+  time granted to a script still running there. `ask` needs one too.
+- For slots, a script is still running for as long as its wrapper is, which includes its check. If
+  `down` reports a fault meanwhile, its collector no longer counts as back when the script is due,
+  and the script's time still can't be booked.
+- `--from` can't be past. It and `book`'s `--for` are then rounded up to a second, and its default
+  is now, rounded down. A slot may start at the very end of `--within`, and ends in the year 20237
+  at the latest.
+- If `book` finds no slot, it says why the one at `--from` won't do. It doesn't mind a check that's
+  under way, or processes that a script has left.
+
+### Booked runs
+
+- In its slot, a run is judged on the outages and cuts of that moment, ignoring all bookings. Once
+  the slot has begun, an early run is an ordinary booked one.
+- `--early` needs `--booking`, and its time may reach into the slot. The run only says `early` if
+  it's granted before the slot, and doesn't say why it can't start yet.
+- A waiting run tries again every two seconds, and waiting runs aren't served in any order.
+- A number that isn't a current booking is an error, so a cancel ends a waiting run with 2. So does
+  a script that has gone missing, even before the slot with `--early`. A run that's still refused
+  when its slot ends exits with 3.
 - A script that was too late to start has still used up its booking.
+
+### Scripts and checks
+
+- A collector has one script or check at a time. A second is refused, as is a `release`, and only a
+  booked run waits.
 - A script that is missing or isn't executable is rejected before any outage is recorded.
+- A script that fails or is interrupted isn't followed by a check, since it may have set off a
+  reboot that is still to come.
+- A script's parent is a process named `stet-exec`, which does the stopping. If that is killed, what
+  the script started runs on, and holds off `check` and `run` as after a failure.
+- A script's processes are known by a lock on descriptor 3, and by a limit on file size that's too
+  large to matter. If there's a real limit, that lowers it by up to 0.1%. What a nested wrapper of
+  the same site starts is known as part of both scripts.
 - A script doesn't get the caller's descriptors above 2, so `<(…)` can't be one of its arguments.
-- In a terminal, a check's output and errors may be interleaved differently from how it wrote them.
-  It only waits for a paused terminal after some megabytes. One that can't be started exits with
-  127.
-- A check whose command is interrupted or killed leaves the collector up or down, as it was.
+- A collector that's restored inside another script, of any site, counts as available at once. The
+  inner wrapper leaves a `safe-offline SITE witness` process, which ends when the outer script does.
 - When a script is stopped, each collector that was run inside it, or checked there while down,
   counts as down, even if none of its processes was killed. `status` dates that from the inner
   command.
 - Such a collector can't be checked or run until the scripts that were around it have ended, except
   from inside them. That's refused with 3. A check that was under way exits with 4.
-- A collector has one script or check at a time. A second is refused, and only a booked run waits.
-- `release` is refused while a wrapper or a check is running, and if it leaves out a process that
-  has the script's mark or its lock. It's also refused while the script is being stopped, and until
-  any script that it ran inside has ended.
-- If there's a real limit on file size, a script's mark lowers it by up to 0.1%.
-- A script's mark is only looked for in this /proc. With `hidepid`, or from another container, only
-  the lock shows that another user's script has left something running.
+- In a terminal, a check's output and errors may be interleaved differently from how it wrote them.
+  It only waits for a paused terminal after some megabytes. One that can't be started exits with
+  127.
+- `--help` lists `witness` and `detach`, which the program only uses to start copies of itself.
+
+### The site
+
 - `down` is never refused, even during maintenance. `status` shows only a collector's latest cause.
+- `status` exits with 0 even when it warns. It takes nothing that's down to come back, and warns of
+  an unsafe booking however far ahead that is.
 - A name that isn't a collector in the map is an error, wherever it appears. So a collector can only
   be renamed or removed while it's available and has no booking. To retire a dead one, take it out
   of its substations, make its check `["true"]`, run `check`, and then remove it from the map and
   the schedule.
 - Collector names have only ASCII letters, digits, `-`, `_` and `.`.
-- A lost record of outages is an error until someone runs `init`, which never replaces one. If the
-  rest of `state/` was lost too, stop all scripts first, and afterwards `check` each collector.
+- A lost record of outages is an error until someone runs `init`, and the bookings are lost with it.
+  If the rest of `state/` was lost too, stop all scripts first, and afterwards `check` each
+  collector.
 - The map and the schedule can't be links that lead out of the site's folder.
-- Times in the schedule need a UTC offset. Times are printed in UTC, rounded down to the second. A
-  cut, a script's due time or a booking from an older version can have a fraction that isn't shown.
-- A `--from` is past, or not, before it's rounded up. A slot ends in the year 20237 at the latest.
-- For bookings, a script is still running for as long as its wrapper is, which includes its check.
-- `book` doesn't mind a check that's under way, or processes that a script has left.
-- A waiting run tries again every two seconds. A file that can't be read, or a script that has gone
-  missing, ends it with 2, and the booking stays. With `--early`, that can happen before the slot.
-- A run with `--early` doesn't say why it can't start yet. Waiting runs aren't served in any order.
-- A run is only called `early` if it's granted before its slot begins.
-- A waiting run that's still refused when its slot ends exits with 3, and not with 2.
-- Bookings are lost with the record of outages. After `init`, their numbers go on from the last one.
-- `status` exits with 0 even when it warns.
+- Times in the schedule and in `--from` need a UTC offset. Times are printed in UTC, rounded down to
+  the second. A cut, a script's due time or a booking from an older version can have a fraction that
+  isn't shown.
