@@ -68,8 +68,9 @@ ten seconds later. Any collector that was restored inside that script then count
 After a failure or a kill, run `check`. That's refused while the script's processes are running, and
 the refusal lists them. If you're sure that they're only daemons, such as the restarted collector,
 name them all in `release COLLECTOR PID…`, and check again. They keep running. Do that as root if
-they belong to several users. A release is refused while they could still be stopped, which is for up
-to ten seconds after the wrapper is killed, and for as long as a script around that one is running.
+they belong to several users. A release is refused while they could still be stopped, which is for
+up to ten seconds after the wrapper is killed, and for as long as a script around that one is
+running.
 
 ## Booking a slot
 
