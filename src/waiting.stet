@@ -21,6 +21,8 @@ const retry_interval = 2s
 // Asks until it's granted, from the start of the booking's slot, or from now if it may be early. It
 // holds no lock in between.
 pub fn grant_booked(folder: Path, request: Request, script: [Text]) -> Grant {
+  require request.booking is not none
+
   // It only gives up once it no longer fits.
   claim if fails Refused(_) {
     any booked_window returned booked {
